@@ -1,0 +1,17 @@
+# Notes
+
+## Open questions
+- **May a clip take a name that another clip is about to give up?** It may not, so a plan is safe
+  in any order, or half carried out. The price is that two clips can't swap names.
+- **Are `A001.mov` and `a001.mov` the same name?** A plan says yes, and likewise for the two ways
+  of encoding an accent, because most drives in a lab do. Reading a name does heed case.
+- **What if a value doesn't fit an optional part of the new name?** The clip is held. Leaving the
+  part out would lose a field that the new convention asks for.
+
+## Rules that must always hold
+1. Reading a name that the tool wrote gives back exactly the fields that I wrote it from.
+2. A convention is refused if some name could be read in two ways, so that a field's end can't be
+   determined.
+3. A plan never gives two clips the same name, or gives a clip a name that another one has.
+4. A plan never invents a field: all that a new name says, the old name said.
+5. A plan tells me every field that a new name would lose.
