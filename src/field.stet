@@ -1,0 +1,62 @@
+// One field of a name, and how its values are spelled.
+//
+// A value is what a field says, whichever convention spells it: "7" for 007, and "close up" for CU.
+// Numbers stay as text, so they can be any length.
+import ./code_table { CodeTable }
+import ./matcher { CharRange, Length, Matcher }
+
+// The values of a clip's fields, by the fields' names.
+pub type Fields = Map<Text, Text>
+
+pub type Kind = text(allowed: List<CharRange>, length: Length) | number(Length) | codes(CodeTable)
+
+pub type Field { pub readonly name: Text, pub readonly kind: Kind, pub readonly matcher: Matcher }
+
+pub fn Field.new(name: Str, take kind: Kind) -> Field {
+  spellings = match kind {
+    :text(allowed, length) => Matcher.of_text(allowed, length)
+    :number(length) => Matcher.of_number(length)
+    :codes(rows) => Matcher.of_words(rows.codes())
+  }
+
+  Field { name, kind, matcher: spellings }
+}
+
+// Returns none if the field can't hold the value.
+pub fn Field.spell(self, value: Str) -> List<Char>? {
+  claim if result is some(spelling) { @matcher.completes(0, spelling) }
+  claim if result is some(spelling) { @value_of(spelling) == value }
+
+  text: Text = match @kind {
+    :text(_, _) => value
+    :number(length) => try pad(value, length.least)
+    :codes(rows) => try rows.code_for(value)
+  }
+
+  chars = text.char_list()
+  prove Text.from_chars(chars) == text by { utf8_back(Text.from_chars(chars), text) }
+  if @matcher.matches(chars) { chars } else { none }
+}
+
+// Every spelling that the field's matcher accepts has a value.
+pub fn Field.value_of(self, spelling: [Char]) -> Text? {
+  text = Text.from_chars(spelling)
+  match @kind {
+    :text(_, _) => text
+    :number(_) => unpad(text)
+    :codes(rows) => rows.meaning_of(text)
+  }
+}
+
+// Refuses a value such as "07", which would read back as "7".
+fn pad(number: Str, width: Int) -> Text? {
+  claim if result is some(padded) { unpad(padded) == number }
+
+  padded = number.pad_start(width, '0')
+  if unpad(padded) == number { padded } else { none }
+}
+
+fn unpad(padded: Str) -> Str {
+  digits = padded.trim_start_chars("0")
+  if digits.is_empty() { "0" } else { digits }
+}
