@@ -8,6 +8,11 @@ import ./matcher { CharRange, Length, Matcher }
 // The values of a clip's fields, by the fields' names.
 pub type Fields = Map<Text, Text>
 
+// Whether each field of `part` is in `whole`, with the same value.
+pub spec fn is_part_of(part: Fields, whole: Fields) -> Bool {
+  every name, value in part { whole.get(name) == value }
+}
+
 pub type Kind = text(allowed: List<CharRange>, length: Length) | number(Length) | codes(CodeTable)
 
 pub type Field { pub readonly name: Text, pub readonly kind: Kind, pub readonly matcher: Matcher }
@@ -23,8 +28,8 @@ pub fn Field.new(name: Str, take kind: Kind) -> Field {
 }
 
 // Returns none if the field can't hold the value.
-pub fn Field.spell(self, value: Str) -> List<Char>? {
-  claim if result is some(spelling) { @matcher.completes(0, spelling) }
+pub fn Field.spell(self, value: Str) -> Text? {
+  claim if result is some(spelling) { @matcher.accepts(spelling) }
   claim if result is some(spelling) { @value_of(spelling) == value }
 
   text: Text = match @kind {
@@ -33,18 +38,15 @@ pub fn Field.spell(self, value: Str) -> List<Char>? {
     :codes(rows) => try rows.code_for(value)
   }
 
-  chars = text.char_list()
-  prove Text.from_chars(chars) == text by { utf8_back(Text.from_chars(chars), text) }
-  if @matcher.matches(chars) { chars } else { none }
+  if @matcher.matches(text) { text } else { none }
 }
 
 // Every spelling that the field's matcher accepts has a value.
-pub fn Field.value_of(self, spelling: [Char]) -> Text? {
-  text = Text.from_chars(spelling)
+pub fn Field.value_of(self, spelling: Str) -> Text? {
   match @kind {
-    :text(_, _) => text
-    :number(_) => unpad(text)
-    :codes(rows) => rows.meaning_of(text)
+    :text(_, _) => spelling
+    :number(_) => unpad(spelling)
+    :codes(rows) => rows.meaning_of(spelling)
   }
 }
 

@@ -1,32 +1,30 @@
-fn Field.spelled(self, value: Str) -> Text? { Text.from_chars(try @spell(value)) }
-
 test "a number is padded, and reads back without its padding" {
   reel = Field("reel", :number(Length { least: 3, most: 3 }))
   for (value, spelling) in [("0", "000"), ("7", "007"), ("70", "070"), ("999", "999")] {
-    expect reel.spelled(value) == spelling
-    expect reel.value_of(spelling.char_list()) == value
+    expect reel.spell(value) == spelling
+    expect reel.value_of(spelling) == value
   }
 
-  expect reel.spelled(each("", "1000", "07", "00", "-7", "+7", "7a", " 7")) is none
+  expect reel.spell(each("", "1000", "07", "00", "-7", "+7", "7a", " 7")) is none
 }
 
 test "a number with no greatest length may be too large for an Int" {
   frame = Field("frame", :number(Length { least: 2, most: none }))
-  expect frame.spelled("9".repeat(40)) == "9".repeat(40)
+  expect frame.spell("9".repeat(40)) == "9".repeat(40)
 }
 
 test "text is spelled as it is, and is never cut or padded" {
   letters = [CharRange { low: 'A', high: 'Z' }]
   show = Field("show", :text(letters, Length { least: 2, most: 3 }))
-  expect show.spelled("HL") == "HL"
-  expect show.spelled(each("", "H", "HARB", "hl")) is none
+  expect show.spell("HL") == "HL"
+  expect show.spell(each("", "H", "HARB", "hl")) is none
 }
 
 test "a code stands for its meaning" {
   var shots = CodeTable.new()
   shots.add("CU", "close up")
   shot = Field("shot", :codes(shots))
-  expect shot.spelled("close up") == "CU"
-  expect shot.value_of(['C', 'U']) == "close up"
-  expect shot.spelled(each("CU", "wide", "")) is none
+  expect shot.spell("close up") == "CU"
+  expect shot.value_of("CU") == "close up"
+  expect shot.spell(each("CU", "wide", "")) is none
 }

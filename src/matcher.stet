@@ -102,12 +102,14 @@ pub spec fn Matcher.completes(self, state: Size, text: [Char]) -> Bool {
   @walk(state, text) is some(end) and @is_complete(end)
 }
 
-pub fn Matcher.matches(self, text: [Char]) -> Bool {
-  claim result == @completes(0, text)
+pub spec fn Matcher.accepts(self, text: Str) -> Bool { @completes(0, text.chars.remaining()) }
+
+pub fn Matcher.matches(self, text: Str) -> Bool {
+  claim result == @accepts(text)
 
   var state: Size = 0
-  for at, char in text {
-    invariant @walk(0, text) == @walk(state, text[at..])
+  for char in text.chars {
+    invariant @walk(0, text.chars.remaining()) == @walk(state, _rest.chars.remaining())
 
     state = @next(state, char) else return false
   }

@@ -1,12 +1,12 @@
 // Returns those of the words that match.
 fn Matcher.select(self, words: Str) -> Text {
-  words.words().filter(word => @matches(word.char_list())).join(" ")
+  words.words().filter(word => @matches(word)).join(" ")
 }
 
 test "a word matches only in full, even if it begins another" {
   matcher = Matcher.of_words(["CU", "C", "CUT", "Ü"])
   expect matcher.select("C CU CUT CUTS U cu Ü") == "C CU CUT Ü"
-  expect not matcher.matches([])
+  expect not matcher.matches("")
 }
 
 test "text keeps to its characters and its length" {

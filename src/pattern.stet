@@ -3,14 +3,13 @@ import ./field { Field }
 import ./matcher { Matcher }
 
 // Text that's the same in every name.
-pub type Fixed { pub readonly text: List<Char>, pub readonly matcher: Matcher }
-  claim @matcher.completes(0, @text)
+pub type Fixed { pub readonly text: Text, pub readonly matcher: Matcher }
+  claim @matcher.accepts(@text)
 
 pub fn Fixed.new(text: Str) -> Fixed {
-  chars = text.char_list()
   only_text = Matcher.of_words([text])
-  if not only_text.matches(chars) { panic("a word's matcher accepts that word") }
-  Fixed { text: chars, matcher: only_text }
+  if not only_text.matches(text) { panic("a word's matcher accepts that word") }
+  Fixed { text, matcher: only_text }
 }
 
 pub type Piece = fixed(Fixed) | field(Field)

@@ -6,7 +6,7 @@ fn listing(template: Str) -> Text {
   names: List<Text> = ["a", "b", "c"]
   declared = Map.of(names, name => (copy name, Field(name, :number(digit))))
   steps = compile(template, declared).steps.map(step => match step {
-    :piece(:fixed(fixed)) => "'{Text.from_chars(fixed.text)}'"
+    :piece(:fixed(fixed)) => "'{fixed.text}'"
     :piece(:field(found)) => found.name
     :optional(end) => "skip:{end}"
   })
