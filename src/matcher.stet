@@ -116,3 +116,13 @@ pub fn Matcher.matches(self, text: Str) -> Bool {
 
   @is_complete(state)
 }
+
+pub proof fn walk_one_more(matcher: Matcher, start: Size, text: [Char], char: Char) {
+  claim if matcher.walk(start, text) is some(state) {
+    matcher.walk(start, text + [char]) == matcher.next(state, char)
+  }
+
+  if text.size > 0 and matcher.next(start, text[0]) is some(next) {
+    walk_one_more(matcher, next, text[1..], char)
+  }
+}

@@ -34,10 +34,24 @@ pub spec fn agree_with(pattern: Pattern, tokens: [Token], fields: Fields) -> Boo
   every token in tokens { token.agrees_with(pattern, fields) }
 }
 
-pub fn name_of(tokens: [Token]) -> Text {
-  claim result.char_list() == joined(tokens)
+pub fn Token.before(take self, take rest: List<Token>) -> List<Token> {
+  claim result.size > 0 and result[0] == old self and result[1..] == old rest
+  claim joined(result) == (old @text).chars.remaining() + joined(old rest)
 
-  Text.from_chars(tokens.flat_map(token => token.text.char_list()))
+  rest.insert(0, self)
+  rest
+}
+
+pub fn text_of(chars: [Char]) -> Text {
+  claim result.chars.remaining() == chars
+
+  Text.from_chars(chars)
+}
+
+pub fn name_of(tokens: [Token]) -> Text {
+  claim result.chars.remaining() == joined(tokens)
+
+  text_of(tokens.flat_map(token => token.text.char_list()))
 }
 
 pub fn fields_of(pattern: Pattern, tokens: [Token]) -> Fields {

@@ -28,9 +28,7 @@ pub fn write(pattern: Pattern, fields: Fields, at: Size = 0) -> List<Token> {
       }
 
       prove token.agrees_with(pattern, fields)
-      var written = write(pattern, fields, at + 1)
-      written.insert(0, token)
-      written
+      token.before(write(pattern, fields, at + 1))
     }
   }
 }
