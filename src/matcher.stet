@@ -15,6 +15,10 @@ pub data CharRange { low: Char, high: Char } where low <= high
 
 pub fn CharRange.has(self, char: Char) -> Bool { @low <= char <= @high }
 
+pub fn CharRange.first_shared(self, other: CharRange) -> Char? {
+  if @has(other.low) { other.low } else if other.has(@low) { @low } else { none }
+}
+
 pub data Edge { chars: CharRange, to: Size }
 
 data State { edges: List<Edge> = [], is_complete: Bool = false }

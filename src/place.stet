@@ -1,11 +1,63 @@
 // A point in a pattern, which may be partway through a piece.
-import ./pattern { Pattern }
+import ./matcher { Edge }
+import ./pattern { Pattern, Piece }
 import ./tokens { Token, follows, joined }
 
 pub data Place {
   step: Size,
   state: Size = 0,              // of the step's matcher
   must_continue: Bool = false,  // The piece takes another character, even if it could end here.
+}
+
+// The places that come next without taking a character.
+pub fn Place.exits(self, pattern: Pattern) -> List<Place> {
+  claim every next: Place {
+    if @exits_to(pattern, next) { result.has(next) }
+  }
+
+  match pattern.steps.get(@step) {
+    none => []
+    some(:optional(end)) => [Place { step: @step + 1 }, Place { step: end }]
+    some(:piece(piece)) => if @may_end(piece) { [Place { step: @step + 1 }] } else { [] }
+  }
+}
+
+// The ways to take a character, and stay in the same piece.
+pub fn Place.edges(self, pattern: Pattern) -> [Edge] {
+  if pattern.steps.get(@step) is some(:piece(piece)) { piece.matcher().edges(@state) } else { [] }
+}
+
+pub fn Place.along(self, edge: Edge) -> Place { Place { step: @step, state: edge.to } }
+
+// The two choices at a place where a piece may end or go on, or a part may be there or not.
+pub fn Place.fork(self, pattern: Pattern) -> (Place, Place)? {
+  if @step >= pattern.steps.size { return none }
+  next = Place { step: @step + 1 }
+  match pattern.steps[@step] {
+    :optional(end) => (next, Place { step: end })
+    :piece(piece) if @may_end(piece) => (next, Place { ..self, must_continue: true })
+    :piece(_) => none
+  }
+}
+
+pub fn Place.is_end(self, pattern: Pattern) -> Bool { @step >= pattern.steps.size }
+
+fn Place.may_end(self, piece: Piece) -> Bool {
+  not @must_continue and piece.matcher().is_complete(@state)
+}
+
+pub spec fn Place.exits_to(self, pattern: Pattern, next: Place) -> Bool {
+  if @step >= pattern.steps.size { return false }
+  match pattern.steps[@step] {
+    :optional(end) => next == Place { step: @step + 1 } or next == Place { step: end }
+    :piece(piece) => @may_end(piece) and next == Place { step: @step + 1 }
+  }
+}
+
+pub spec fn Place.after(self, pattern: Pattern, char: Char) -> Place? {
+  if @step >= pattern.steps.size { return none }
+  :piece(piece) = pattern.steps[@step] else return none
+  Place { step: @step, state: try piece.matcher().next(@state, char) }
 }
 
 // Whether the text can be the rest of a name, from this place on.
@@ -17,11 +69,13 @@ pub spec fn finishes(pattern: Pattern, place: Place, text: [Char]) -> Bool {
     :optional(end) => finishes(pattern, Place { step: place.step + 1 }, text)
       or finishes(pattern, Place { step: end }, text)
     :piece(piece) => {
-      may_end = not place.must_continue and piece.matcher().is_complete(place.state)
-      if may_end and finishes(pattern, Place { step: place.step + 1 }, text) { return true }
+      if place.may_end(piece) and finishes(pattern, Place { step: place.step + 1 }, text) {
+        return true
+      }
+
       text.size > 0
-        and piece.matcher().next(place.state, text[0]) is some(state)
-        and finishes(pattern, Place { step: place.step, state }, text[1..])
+        and place.after(pattern, text[0]) is some(next)
+        and finishes(pattern, next, text[1..])
     }
   }
 }
