@@ -1,0 +1,63 @@
+// A pattern that has passed the boundary check, with its formatter and its parser.
+import ./boundaries { find_ambiguity, is_unambiguous }
+import ./field { Fields, is_part_of }
+import ./pattern { Pattern }
+import ./reader
+import ./tokens { fields_of, name_of }
+import ./writer
+
+pub type Convention { pub readonly pattern: Pattern }
+  claim is_unambiguous(@pattern)
+
+// A name, and the given fields that it doesn't carry.
+pub data Written { name: Text, left_out: Fields }
+
+// Fields that a name would have had to leave out.
+pub data NoPlaceFor { names: List<Text> }
+
+pub fn Convention.new(take pattern: Pattern) -> Convention {
+  if find_ambiguity(pattern) is some(ambiguity) { fail ambiguity }
+  Convention { pattern }
+}
+
+pub fn Convention.read(self, name: Str) -> Fields {
+  fields_of(@pattern, reader.split(@pattern, name))
+}
+
+pub fn Convention.write(self, fields: Fields) -> Text {
+  // Reading a generated name returns exactly the fields that produced it.
+  claim if succeeds { @read(result) never fails }
+  claim if succeeds {
+    if @read(result) returns found { found == fields }
+  }
+
+  written = @write_what_fits(fields)
+  if not written.left_out.is_empty() { fail NoPlaceFor { names: written.left_out.keys() } }
+  written.name
+}
+
+// Writes those of the fields that the convention has a place for.
+pub fn Convention.write_what_fits(self, fields: Fields) -> Written {
+  claim if succeeds { @read(result.name) never fails }
+  claim if succeeds {
+    if @read(result.name) returns carried { is_divided(fields, carried, result.left_out) }
+  }
+
+  written = writer.write(@pattern, fields)
+  carried = fields_of(@pattern, written)
+  name = name_of(written)
+  prove identical(reader.split(@pattern, name), written)
+  prove if @read(name) returns found { identical(found, carried) }
+  left_out = fields.filter((key, _) => not carried.has(key))
+  prove is_part_of(carried, fields)
+  prove is_part_of(left_out, fields)
+  prove is_divided(fields, carried, left_out)
+  Written { name, left_out }
+}
+
+// Whether each of the fields is either carried or left out, and nothing else is.
+pub spec fn is_divided(fields: Fields, carried: Fields, left_out: Fields) -> Bool {
+  is_part_of(carried, fields)
+    and is_part_of(left_out, fields)
+    and every key, _ in fields { carried.has(key) != left_out.has(key) }
+}
