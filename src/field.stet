@@ -8,6 +8,8 @@ import ./matcher { CharRange, Length, Matcher }
 // The values of a clip's fields, by the fields' names.
 pub type Fields = Map<Text, Text>
 
+pub fn listed(fields: Fields) -> Text { fields.map((name, value) => "{name}={value}").join(", ") }
+
 // Whether each field of `part` is in `whole`, with the same value.
 pub spec fn is_part_of(part: Fields, whole: Fields) -> Bool {
   every name, value in part { whole.get(name) == value }
