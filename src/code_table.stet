@@ -21,6 +21,8 @@ pub fn CodeTable.add(edit self, code: Str, meaning: Str) {
 
 pub fn CodeTable.codes(self) -> List<Text> { @meaning_by_code.keys() }
 
+pub fn CodeTable.meanings(self) -> List<Text> { @code_by_meaning.keys() }
+
 pub fn CodeTable.meaning_of(self, code: Str) -> Text? { @meaning_by_code.get(code) }
 
 pub fn CodeTable.code_for(self, meaning: Str) -> Text? {

@@ -33,6 +33,10 @@ pub fn Pattern.field_at(self, at: Size) -> read Field? {
   if at < @steps.size and @steps[at] is :piece(:field(found)) { found } else { none }
 }
 
+pub fn Pattern.field_called(self, name: Str) -> read Field? {
+  @field_at(try @steps.find_where(step => step is :piece(:field(found)) and found.name == name))
+}
+
 pub fn Pattern.field_names(self) -> List<Text> {
   @steps.filter_map(step => if step is :piece(:field(found)) { found.name } else { none })
 }

@@ -1,0 +1,72 @@
+// Says in a user's words why a name couldn't be read or written.
+import ./field { Field }
+import ./matcher { CharRange, Length }
+import ./pattern { Pattern }
+import ./reader { Mismatch }
+import ./writer { Unwritable }
+
+pub fn mismatch(pattern: Pattern, problem: Mismatch) -> Text {
+  expected = Set.of(problem.expected.map(step => expectation(pattern, step))).keys().join(" or ")
+  place = if problem.rest.is_empty() { "the end" } else { "\"{problem.rest}\"" }
+  "expected {expected} at {place}"
+}
+
+pub fn unwritable(pattern: Pattern, problem: Unwritable) -> Text {
+  match problem {
+    :missing(name) => "{name} is missing"
+    :does_not_fit(name, value) => {
+      wanted = pattern.field_called(name) else panic("the writer followed this pattern")
+      "{name}={value} doesn't fit: it must be {allowed_values(wanted)}"
+    }
+  }
+}
+
+pub fn no_place(pattern: Pattern, names: [Text]) -> Text {
+  if names.first_where(name => pattern.field_called(name) is none) is some(unknown) {
+    return "no field is called \"{unknown}\""
+  }
+
+  "{names.join(", ")} can't be written without the rest of an optional part"
+}
+
+fn expectation(pattern: Pattern, step: Size) -> Text {
+  match pattern.steps.get(step) {
+    none => "nothing more"
+    some(:piece(:fixed(fixed))) => "\"{fixed.text}\""
+    some(:piece(:field(wanted))) => "{wanted.name} ({allowed_spellings(wanted)})"
+    some(:optional(_)) => panic("a mismatch lists the pieces of a part, and not the part")
+  }
+}
+
+fn allowed_spellings(wanted: Field) -> Text {
+  match wanted.kind {
+    :text(allowed, length) => "{count(length, "character")} of {allowed.map(range).join(" ")}"
+    :number(length) => count(length, "digit")
+    :codes(rows) => "one of {rows.codes().join(", ")}"
+  }
+}
+
+fn allowed_values(wanted: Field) -> Text {
+  match wanted.kind {
+    :text(_, _) => allowed_spellings(wanted)
+    :number(length) => {
+      limit = if length.most is some(most) { " up to {"9".repeat(most)}" } else { "" }
+      "an unpadded number{limit}"
+    }
+    :codes(rows) => "one of {rows.meanings().join(", ")}"
+  }
+}
+
+fn count(length: Length, noun: Str) -> Text {
+  most = length.most else return "{length.least} or more {noun}s"
+  if most == length.least {
+    most.with_noun(noun, "{noun}s")
+  } else {
+    "{length.least} to {most} {noun}s"
+  }
+}
+
+fn range(chars: CharRange) -> Text {
+  if chars.low != chars.high { return "{chars.low}-{chars.high}" }
+  if chars.low == ' ' { "space" } else { "{chars.low}" }
+}
