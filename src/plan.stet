@@ -1,0 +1,131 @@
+// Decides which clips of a list can be renamed.
+import unicode
+import ./convention { Written }
+import ./converter { Converter }
+import ./reader { Mismatch }
+import ./writer { Unwritable }
+
+// A clip that's held keeps its name.
+pub type Decision = rename(Written) | hold(Obstacle)
+
+pub type Obstacle =
+  | unreadable(Mismatch)
+  | unwritable(Unwritable)
+  | clash(new_name: Text, rival: Size)  // The clip at `rival` has that name, or would get it too.
+
+// Names with the same key are the same file on a drive that ignores case.
+pub fn file_key(name: Str) -> Text { unicode.name_key(name) }
+
+// Returns a decision for each clip. A name that any other clip has now is never given out, even if
+// that clip is renamed too, so the renames are safe in any order.
+pub fn decide(converter: Converter, old_names: [Text]) -> List<Decision> {
+  claim result.size == old_names.size
+
+  // No two clips end up with the same name, whichever of the renames are carried out.
+  claim every at, decision in result {
+    if decision is :rename(new) {
+      every other in 0..result.size {
+        if other != at {
+          file_key(new.name) != file_key(old_names[other])
+            and if result[other] is :rename(also) { file_key(new.name) != file_key(also.name) }
+        }
+      }
+    }
+  }
+
+  // Each new name, and what it loses, comes from that clip's own old name.
+  claim every at, decision in result {
+    if decision is :rename(new) { converter.convert(old_names[at]) == new }
+  }
+
+  proposals = old_names.map(name => propose(converter, name))
+  rivals = find_rivals(proposals)
+  var decisions = List<Decision>()
+  for at, proposal in proposals {
+    invariant decisions.size == at
+    invariant every done, decision in decisions {
+      if decision is :rename(_) {
+        identical(decision, proposals[done].decision) and rivals[done] is none
+      }
+    }
+
+    if proposal.decision is :rename(new) and rivals[at] is some(rival) {
+      decisions.push(:hold(:clash(new.name, rival)))
+    } else {
+      decisions.push(proposal.decision)
+    }
+  }
+
+  decisions
+}
+
+// What would happen to a clip if it were the only one.
+data Proposal { decision: Decision, old_key: Text, new_key: Text }
+
+fn propose(converter: Converter, old_name: Str) -> Proposal {
+  claim result.old_key == file_key(old_name)
+  claim if result.decision is :rename(new) {
+    result.new_key == file_key(new.name) and converter.convert(old_name) == new
+  }
+
+  old_key = file_key(old_name)
+  new = converter.convert(old_name) catch e {
+    obstacle: Obstacle = match e {
+      Mismatch(problem) => :unreadable(problem)
+      Unwritable(problem) => :unwritable(problem)
+    }
+
+    return Proposal { decision: :hold(obstacle), old_key, new_key: old_key }
+  }
+
+  Proposal { old_key, new_key: file_key(new.name), decision: :rename(new) }
+}
+
+spec fn Proposal.involves(self, key: Str) -> Bool { @old_key == key or @new_key == key }
+
+// For each clip, finds another that has its new name, or would get it too.
+fn find_rivals(clips: [Proposal]) -> List<Size?> {
+  claim result.size == clips.size
+  claim every at, found in result { is_rival(clips, at, found) }
+
+  var involved = Map<Text, List<Size>>()
+  for at, clip in clips {
+    invariant is_index(involved, clips, at)
+
+    involved.get_or_insert(clip.old_key, []).push(at)
+    involved.get_or_insert(clip.new_key, []).push(at)
+  }
+
+  var rivals = List<Size?>()
+  for at, clip in clips {
+    invariant rivals.size == at
+    invariant every done, found in rivals { is_rival(clips, done, found) }
+
+    rivals.push(involved[clip.new_key].first_where(other => other != at))
+  }
+
+  rivals
+}
+
+// A rival is real, and there's one whenever there could be.
+spec fn is_rival(clips: [Proposal], at: Int, found: Size?) -> Bool {
+  clip = clips.get(at) else return false
+  match found {
+    some(rival) => rival != at and rival < clips.size and clips[rival].involves(clip.new_key)
+    none => every other, each in clips { other == at or not each.involves(clip.new_key) }
+  }
+}
+
+// Whether the map lists, for each key, just those of the first `count` clips that involve it.
+spec fn is_index(involved: Map<Text, List<Size>>, clips: [Proposal], count: Int) -> Bool {
+  count <= clips.size
+    and (every at in 0..count {
+      involved.get(clips[at].old_key) is some(having)
+        and having.has(at)
+        and involved.get(clips[at].new_key) is some(wanting)
+        and wanting.has(at)
+    })
+    and every key, listed in involved {
+      every at in listed { at < count and clips[at].involves(key) }
+    }
+}
