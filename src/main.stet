@@ -3,17 +3,20 @@ import cli
 import io
 import system
 import ./convention { Convention, NoPlaceFor }
+import ./converter { Converter }
 import ./description
 import ./field { Fields }
+import ./plan
+import ./report
 import ./wording
 import ./writer { Unwritable }
 
-// Writes and reads clip names by a convention.
+// Writes and reads clip names by a convention, and plans renames from one convention to another.
 type Command =
   | check(convention: cli.File)  // check that a convention's names can always be read
-  // print the name for fields, given as FIELD=VALUE
-  | write(convention: cli.File, fields: List<Text>)
+  | write(convention: cli.File, fields: List<Text>)  // print the name for some FIELD=VALUE pairs
   | read(convention: cli.File, name: Text)  // print the fields of a name
+  | plan(from: cli.File, to: cli.File, list: cli.FileOrDash?)  // propose new names for clips
 
 Command is cli.Cli
 
@@ -63,17 +66,43 @@ fn read_name(naming: Convention, name: Str) {
   for key, value in fields { Console.print("{key}={value}") }
 }
 
+fn connect(source: cli.File, target: cli.File) -> Converter {
+  Converter(load(source), load(target)) catch converter.NoSourceFor(missing) {
+    names = missing.names.join(", ")
+    fail Failure.refused("{target.text()} needs {names}, which {source.text()} doesn't have")
+  }
+}
+
+fn read_list(list: cli.FileOrDash?) -> List<Text> {
+  var names = List<Text>(), line_number = 0
+  io.reader_or_stdin(list?.path()).each_line(line => {
+    line_number += 1
+    name = line.utf8() else fail Failure.bad_input("line {line_number} of the list isn't UTF-8")
+    if not name.is_empty() { names.push(name) }
+  })
+
+  names
+}
+
+fn print_plan(connection: Converter, old_names: [Text]) -> u8 {
+  rows = report.rows(connection, old_names, plan.decide(connection, old_names))
+  for row in rows { Console.print(row.line()) }
+  io.print_error(report.summary(rows))
+  if rows.any(row => row.action == :hold) { exit_refused } else { 0 }
+}
+
 fn run(command: Command) -> u8 {
   match command {
     :check(file) => check_convention(file)
     :write(file, arguments) => write_name(load(file), parse_fields(arguments))
     :read(file, name) => read_name(load(file), name)
+    :plan(source, target, list) => return print_plan(connect(source, target), read_list(list))
   }
 
   0
 }
 
-fn report(exit_code: u8, message: Str) -> u8 {
+fn complain(exit_code: u8, message: Str) -> u8 {
   io.report(exit_code, "clipnames: {system.unquoted_line(message)}")
 }
 
@@ -81,9 +110,9 @@ fn main() -> u8 {
   command = cli.read<Command>("clipnames") catch e { return cli.report(e) }
   run(command) catch e {
     match e {
-      Failure(:refused(message)) => report(exit_refused, message)
-      Failure(:bad_input(message)) => report(exit_trouble, message)
-      io.Error(problem) => report(exit_trouble, "{problem}")
+      Failure(:refused(message)) => complain(exit_refused, message)
+      Failure(:bad_input(message)) => complain(exit_trouble, message)
+      io.Error(problem) => complain(exit_trouble, "{problem}")
     }
   }
 }
