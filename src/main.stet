@@ -25,6 +25,13 @@ type Failure = refused(Text) | bad_input(Text)
 const exit_refused: u8 = 1
 const exit_trouble: u8 = 2
 
+// Fails if any output is lost, so that half a plan can't pass for a whole one.
+fn print_lines(lines: [Text]) {
+  io.with_stdout(add => {
+    for line in lines { add("{line}\n") }
+  })
+}
+
 fn load(file: cli.File) -> Convention {
   source = io.read_text(file.path())
   description.compile(source) catch refusal {
@@ -35,7 +42,7 @@ fn load(file: cli.File) -> Convention {
 
 fn check_convention(file: cli.File) {
   names = load(file).pattern.field_names()
-  Console.print("ok: every name has one reading of {names.join(", ")}")
+  print_lines(["ok: every name has one reading of {names.join(", ")}"])
 }
 
 fn parse_fields(arguments: [Text]) -> Fields {
@@ -58,12 +65,12 @@ fn write_name(naming: Convention, fields: Fields) {
     })
   }
 
-  Console.print(name)
+  print_lines([name])
 }
 
 fn read_name(naming: Convention, name: Str) {
   fields = naming.read(name) catch e { fail Failure.refused(wording.mismatch(naming.pattern, e)) }
-  for key, value in fields { Console.print("{key}={value}") }
+  print_lines(fields.map((key, value) => "{key}={value}"))
 }
 
 fn connect(source: cli.File, target: cli.File) -> Converter {
@@ -86,7 +93,7 @@ fn read_list(list: cli.FileOrDash?) -> List<Text> {
 
 fn print_plan(connection: Converter, old_names: [Text]) -> u8 {
   rows = report.rows(connection, old_names, plan.decide(connection, old_names))
-  for row in rows { Console.print(row.line()) }
+  print_lines(rows.map(row => row.line()))
   io.print_error(report.summary(rows))
   if rows.any(row => row.action == :hold) { exit_refused } else { 0 }
 }

@@ -1,0 +1,28 @@
+#!/bin/sh
+# Plans renames with the built program, $PROGRAM. It runs in an empty folder.
+set -eu
+
+cat > old.clips <<'END'
+name R{reel}C{clip}.mov
+field reel number 3
+field clip number 3
+END
+
+cat > new.clips <<'END'
+name {clip}-{reel}.mov
+field reel number 1+
+field clip number 1+
+END
+
+# A whole production's clips go to the new convention, and come back with their old names.
+awk 'BEGIN { for (n = 0; n < 200000; n++) printf "R%03dC%03d.mov\n", n / 1000, n % 1000 }' > clips
+"$PROGRAM" plan old.clips new.clips clips > there
+cut -f3 there | "$PROGRAM" plan new.clips old.clips > back
+cut -f3 back | cmp - clips
+
+# A plan that can't be saved is an error of its own, even if it also holds a clip.
+if [ -e /dev/full ]; then
+  code=0
+  echo notes.txt | "$PROGRAM" plan old.clips new.clips > /dev/full || code=$?
+  [ "$code" = 2 ]
+fi
