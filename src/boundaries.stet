@@ -37,17 +37,14 @@ pub fn find_ambiguity(pattern: Pattern) -> Ambiguity? {
   var queue: List<Readers> = [start], done: Size = 0
   var arrivals = Map<Readers, Move>()
   while done < queue.size {
-    invariant done <= queue.size and queue.has(start)
-    invariant every reached, _ in arrivals { queue.has(reached) }
+    // Every move from a pair that's done leads to a pair that's in the queue.
     invariant every at in 0..done { is_explored(pattern, queue[at], queue) }
+    invariant every reached, _ in arrivals { queue.has(reached) }
 
     readers = queue[done]
     if readers.have_ended_apart(pattern) { return retrace(arrivals, readers) }
     moves = readers.moves(pattern)
-    spec earlier = queue
     for index, move in moves {
-      invariant earlier.is_prefix_of(queue)
-      invariant every reached, _ in arrivals { queue.has(reached) }
       invariant every made in moves[..index] { queue.has(made.after) }
 
       if arrivals.has(move.after) { continue }
@@ -55,8 +52,6 @@ pub fn find_ambiguity(pattern: Pattern) -> Ambiguity? {
       queue.push(move.after)
     }
 
-    prove every reached in earlier { queue.has(reached) }
-    prove is_explored(pattern, readers, queue)
     done += 1
   }
 

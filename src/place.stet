@@ -106,7 +106,6 @@ pub proof fn piece_finishes(pattern: Pattern, step: Size, state: Size, text: [Ch
   if text.size > 0 and pattern.steps[step] is :piece(piece) {
     if piece.matcher().next(state, text[0]) is some(next) {
       piece_finishes(pattern, step, next, text[1..], rest)
-      prove (text + rest)[1..] == text[1..] + rest
     }
   }
 }

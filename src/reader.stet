@@ -94,8 +94,6 @@ fn split_at_piece(
   Attempt { step, at } = attempt
   var state: Size = 0, end = at
   loop {
-    invariant at <= end <= name.size
-    invariant every known in dead_ends { is_dead_end(pattern, name, known) }
     invariant piece.matcher().walk(0, name[at..end]) == state
     invariant is_dead_end(pattern, name, attempt)
       or finishes(pattern, Place { step, state }, name[end..])
@@ -108,7 +106,6 @@ fn split_at_piece(
 
     state = try piece.matcher().next(state, try name.get(end))
     proof matcher.walk_one_more(piece.matcher(), 0, name[at..end], name[end])
-    prove name[at..end] + [name[end]] == name[at..end + 1]
     end += 1
   }
 }

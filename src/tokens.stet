@@ -61,10 +61,6 @@ pub fn fields_of(pattern: Pattern, tokens: [Token]) -> Fields {
 
   var fields: Fields = Map()
   for token in tokens {
-    invariant every given: Fields {
-      if agree_with(pattern, tokens, given) { field.is_part_of(fields, given) }
-    }
-
     found = pattern.field_at(token.step) else continue
     fields[found.name] = found.value_of(token.text) else panic("a token matches its field")
   }

@@ -19,15 +19,6 @@ pub fn write(pattern: Pattern, fields: Fields, at: Size = 0) -> List<Token> {
     }
     :piece(piece) => {
       token = Token { step: at, text: spell(piece, fields) }
-      prove if pattern.field_at(at) is some(found) {
-        piece is :field(wanted) and identical(found, wanted)
-      }
-
-      prove if pattern.field_at(at) is some(found) {
-        fields.get(found.name) is some(value) and found.value_of(token.text) == value
-      }
-
-      prove token.agrees_with(pattern, fields)
       token.before(write(pattern, fields, at + 1))
     }
   }

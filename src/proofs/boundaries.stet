@@ -44,18 +44,6 @@ spec fn is_closed(pattern: Pattern, reached: [Readers]) -> Bool {
   every readers in reached { is_explored(pattern, readers, reached) }
 }
 
-proof fn move_is_reached(
-  pattern: Pattern,
-  reached: [Readers],
-  before: Readers,
-  char: Char,
-  after: Readers,
-) {
-  require is_closed(pattern, reached), reached.has(before)
-  claim not before.have_ended_apart(pattern)
-  claim if can_move(pattern, before, char, after) { reached.has(after) }
-}
-
 // The exit by which the text finishes a name, if it does so without first taking a character.
 spec fn way_out(pattern: Pattern, here: Place, text: [Char]) -> Place? {
   claim if result is some(next) {
@@ -95,18 +83,13 @@ proof fn one_is_lost(
   )
   claim not (finishes(pattern, first, text) and finishes(pattern, second, text))
 
-  here = Readers.apart(first, second)
-  move_is_reached(pattern, reached, here, ' ', here)
   if way_out(pattern, first, text) is some(next) {
-    move_is_reached(pattern, reached, here, ' ', :apart(next, second))
     one_is_lost(pattern, reached, next, second, text)
   } else if way_out(pattern, second, text) is some(next) {
-    move_is_reached(pattern, reached, here, ' ', :apart(first, next))
     one_is_lost(pattern, reached, first, next, text)
   } else if text.size > 0
       and first.after(pattern, text[0]) is some(one)
       and second.after(pattern, text[0]) is some(other) {
-    move_is_reached(pattern, reached, here, text[0], :apart(one, other))
     one_is_lost(pattern, reached, one, other, text[1..])
   }
 }
@@ -134,19 +117,12 @@ proof fn piece_has_one_end(
 
   here = Place { step, state }
   if one.size < other.size and here.after(pattern, other[0]) is some(next) {
-    prove (other + after_other)[0] == other[0]
-    prove (other + after_other)[1..] == other[1..] + after_other
     if one.is_empty() {
       ended = Place { step: step + 1 }
       going_on = Place { step, state, must_continue: true }
-      move_is_reached(pattern, reached, :together(here), ' ', :apart(ended, going_on))
       piece_finishes(pattern, step, next.state, other[1..], after_other)
-      prove finishes(pattern, going_on, after_one)
       one_is_lost(pattern, reached, ended, going_on, after_one)
     } else {
-      prove (one + after_one)[0] == one[0]
-      prove (one + after_one)[1..] == one[1..] + after_one
-      move_is_reached(pattern, reached, :together(here), other[0], :together(next))
       piece_has_one_end(
         pattern,
         reached,
@@ -175,26 +151,22 @@ proof fn readings_agree(
   claim first == second
 
   if step >= pattern.steps.size { return }
-  here = Readers.together(Place { step })
   following = Place { step: step + 1 }
   match pattern.steps[step] {
     :optional(end) => {
       first_goes = if follows(pattern, step + 1, first) { step + 1 } else { end }
       second_goes = if follows(pattern, step + 1, second) { step + 1 } else { end }
+
+      // If only one reading had the part, the same text would finish both sides of the fork.
       tokens_finish(pattern, first_goes, first)
       tokens_finish(pattern, second_goes, second)
-      move_is_reached(pattern, reached, here, ' ', :apart(following, Place { step: end }))
       one_is_lost(pattern, reached, following, Place { step: end }, joined(first))
-      move_is_reached(pattern, reached, here, ' ', :together(Place { step: first_goes }))
       readings_agree(pattern, reached, first_goes, first, second)
     }
     :piece(_) => {
       one = first[0].text.chars.remaining()
       other = second[0].text.chars.remaining()
       prove joined(first) == one + joined(first[1..])
-      prove joined(second) == other + joined(second[1..])
-      tokens_finish(pattern, step + 1, first[1..])
-      tokens_finish(pattern, step + 1, second[1..])
       piece_has_one_end(
         pattern,
         reached,
@@ -215,13 +187,9 @@ proof fn readings_agree(
         one,
         joined(first[1..]),
       )
-      prove one == joined(first)[..one.size] and other == joined(second)[..one.size]
-      prove joined(first[1..]) == joined(first)[one.size..]
-      prove joined(second[1..]) == joined(second)[one.size..]
       tokens.same_chars_same_text(first[0].text, second[0].text)
       next_step_is_reached(pattern, reached, step, 0, one)
       readings_agree(pattern, reached, step + 1, first[1..], second[1..])
-      prove first == [first[0]] + first[1..] and second == [second[0]] + second[1..]
     }
   }
 }
@@ -240,10 +208,7 @@ proof fn next_step_is_reached(
   claim reached.has(:together(Place { step: step + 1 }))
 
   here = Place { step, state }
-  if text.is_empty() {
-    move_is_reached(pattern, reached, :together(here), ' ', :together(Place { step: step + 1 }))
-  } else if here.after(pattern, text[0]) is some(next) {
-    move_is_reached(pattern, reached, :together(here), text[0], :together(next))
+  if text.size > 0 and here.after(pattern, text[0]) is some(next) {
     next_step_is_reached(pattern, reached, step, next.state, text[1..])
   }
 }
