@@ -15,3 +15,19 @@
 3. A plan never gives two clips the same name, or gives a clip a name that another one has.
 4. A plan never invents a field: all that a new name says, the old name said.
 5. A plan tells me every field that a new name would lose.
+
+## Other rules
+- If several clips would get one name, all of them are held. A name that's listed twice counts as
+  two clips, since they may come from different cards.
+- Names that differ only in spaces at their ends clash too.
+- If the new convention requires a field that the old one doesn't have, no plan is printed.
+- Only fields count as lost information. Fixed text doesn't, even if it's the extension.
+- A value is never cut, recased or otherwise changed to fit. `reel=007` is refused, because it would
+  read back as `reel=7`. Digits whose zeros matter, such as a date, should be a `text` field.
+- A list is UTF-8. Its empty lines are skipped, and the others are taken as they are.
+- Each declared field is in the name exactly once. The name, and each optional part, needs a field
+  of its own.
+- In a code table, each code has one meaning and each meaning one code. Neither can contain `#`, and
+  a code can't contain `=`.
+- A name is one file's name, so a convention can't allow `/` or control characters in it, or state a
+  length above 255. A tab in a description counts as a space.
