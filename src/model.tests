@@ -1,55 +1,109 @@
-// Compares the program with a model, on generated conventions that are small enough to list every
-// name of. The model reads and writes names by looking them up in that list.
+// Compares the program with a model, on small generated conventions. The model writes a name by
+// spelling each field in turn, and reads one by trying every way to cut it.
 import ./convention { Convention }
 import ./converter { Converter }
 import ./description
 import ./plan
 
 // These share their characters, so that many conventions are ambiguous and many names clash.
-table Separator | text: Str {
+table FixedText | text: Str {
   nothing       | ""
   dash          | "-"
   one           | "1"
+  accent        | "é"
 }
 
-table Kind | declaration: Str {
-  digit    | "number 1"
-  padded   | "number 2"
-  growing  | "number 1-2"
-  letter   | "text 1 a A"
-  word     | "text 1-2 a 1 -"
-  coded    | "codes\n  a = 1\n  a1 = a\n  B = 11"
+table Kind    | declaration: Str {
+  digit       | "number 1"
+  padded      | "number 2"
+  growing     | "number 1-2"
+  wide        | "number 2-4"
+  open_number | "number 1+"
+  open_padded | "number 2+"
+  letter      | "text 1 a A"
+  word        | "text 1-2 a 1 -"
+  open_word   | "text 2+ a 1 -"
+  accented    | "text 1+ e è-é É \u{301} 🎬 space"
+  coded       | "codes\n  a = 1\n  a1 = a\n  B = 11"
+  foreign     | "codes\n  é = 1\n  é1 = é\n  夜 = a"
 }
 
-// Each value, and its spelling.
-fn Kind.spellings(self) -> List<(Text, Text)> {
+// Returns none if a field of this kind can't hold the value.
+fn Kind.spell(self, value: Str) -> Text? {
   match self {
-    :digit => List.filled_by(10, n => ("{n}", "{n}"))
-    :padded => List.filled_by(100, n => ("{n}", n.zero_pad(2)))
-    :growing => List.filled_by(100, n => ("{n}", "{n}"))
-    :letter => [("a", "a"), ("A", "A")]
-    :word => "a 1 - aa a1 a- 1a 11 1- -a -1 --".words().map(word => ("{word}", "{word}"))
-    :coded => [("1", "a"), ("a", "a1"), ("11", "B")]
+    :digit => as_number(value, 1, 1)
+    :padded => as_number(value, 2, 2)
+    :growing => as_number(value, 1, 2)
+    :wide => as_number(value, 2, 4)
+    :open_number => as_number(value, 1, none)
+    :open_padded => as_number(value, 2, none)
+    :letter => as_text(value, "aA", 1, 1)
+    :word => as_text(value, "a1-", 1, 2)
+    :open_word => as_text(value, "a1-", 2, none)
+    :accented => as_text(value, "eèéÉ\u{301}🎬 ", 1, none)
+    :coded => Map.of_pairs([("1", "a"), ("a", "a1"), ("11", "B")]).get(value)
+    :foreign => Map.of_pairs([("1", "é"), ("é", "é1"), ("a", "夜")]).get(value)
   }
+}
+
+fn as_number(value: Str, least: Int, most: Int?) -> Text? {
+  if value.is_empty() or (value != "0" and value.starts_with("0")) { return none }
+  as_text("0".repeat(least - value.size) + value, "0123456789", least, most)
+}
+
+fn as_text(value: Str, allowed: Str, least: Int, most: Int?) -> Text? {
+  count = value.char_count()
+  is_allowed = value.chars.all(char => allowed.contains("{char}"))
+  if is_allowed and least <= count <= (most else count) { value } else { none }
+}
+
+// The values to try. That's all of them, if there are no more than a hundred.
+fn Kind.values(self) -> List<Text> {
+  match self {
+    :digit => List.filled_by(10, n => "{n}")
+    :padded | :growing => List.filled_by(100, n => "{n}")
+    :wide => split_list("0,1,10,11,100,101,111,1000,1111,9999")
+    :open_number | :open_padded => split_list("0,1,10,11,101,111,1111,11111,12345678901234567890")
+    :letter => split_list("a,A")
+    :word => split_list("a,1,-,aa,a1,a-,1a,11,1-,-a,-1,--")
+    :open_word => split_list("aa,a1,1a,11,--,aaa,111,1-1,-11,a-a-a")
+    :accented => split_list("é,É,e\u{301},é , é,e,è,éé,é é,🎬")
+    :coded => split_list("1,a,11")
+    :foreign => split_list("1,é,a")
+  }
+}
+
+fn split_list(list: Str) -> List<Text> { list.split(',').map(item => copy item) }
+
+// Each value that's spelled this way.
+fn Kind.values_spelled(self, spelling: Str) -> List<Text> {
+  candidates: List<Text> = match self {
+    :coded | :foreign => @values()
+    else => List.filled_by(spelling.size, zeros => spelling.trim_prefix("0".repeat(zeros)))
+  }
+
+  Set.of(candidates.filter(value => @spell(value) == spelling)).keys()
 }
 
 // `optional_with_rest` puts all the later parts inside this one's brackets.
 type Presence = required | optional | optional_with_rest
 
-data Part { separator: Separator, kind: Kind, presence: Presence }
+data Part { before: FixedText, kind: Kind, after: FixedText, presence: Presence }
 
-// The fields are called f0, f1 and f2.
-data Design { parts: List<Part> }
+fn Part.spell(self, value: Str) -> Text? { "{@before.text}{try @kind.spell(value)}{@after.text}" }
+
+// The fields are called f0, f1 and f2. The ending is outside all the brackets.
+data Design { parts: List<Part>, ending: FixedText }
   where 1 <= parts.size <= 3, parts.count(each => each.kind is :padded | :growing) <= 1
 
 fn Design.has_required_field(self) -> Bool {
   @parts.first_where(each => each.presence != :optional)?.presence == :required
 }
 
-fn Design.compile(self) -> Convention? {
+fn Design.source(self) -> Text {
   var template = "", closing = "", declarations = ""
   for at, each in @parts {
-    text = "{each.separator.text}\{f{at}\}"
+    text = "{each.before.text}\{f{at}\}{each.after.text}"
     template += match each.presence {
       :required => text
       :optional => "[{text}]"
@@ -60,23 +114,29 @@ fn Design.compile(self) -> Convention? {
     declarations += "\nfield f{at} {each.kind.declaration}"
   }
 
-  description.compile("name {template}{closing}{declarations}") catch _ { return none }
+  "name {template}{closing}{@ending.text}{declarations}"
 }
 
-data Clip { name: Text = "", fields: Map<Text, Text> = Map() }
+fn Design.compile(self) -> Convention? {
+  description.compile(@source()) catch _ { return none }
+}
 
+data Clip { name: Text, fields: Map<Text, Text> = Map() }
+
+// Each name that the kinds' values make, from part `at` on.
 fn Design.clips(self, at: Size = 0) -> List<Clip> {
-  current = @parts.get(at) else return [Clip {}]
+  current = @parts.get(at) else return [Clip { name: @ending.text }]
   endings = @clips(at + 1)
   var clips: List<Clip> = match current.presence {
     :required => []
     :optional => copy endings
-    :optional_with_rest => [Clip {}]
+    :optional_with_rest => [Clip { name: @ending.text }]
   }
 
-  for (value, spelling) in current.kind.spellings() {
+  for value in current.kind.values() {
+    spelling = current.spell(value) else panic("a kind holds its own values")
     for ending in endings {
-      var clip = Clip { ..ending, name: "{current.separator.text}{spelling}{ending.name}" }
+      var clip = Clip { ..ending, name: "{spelling}{ending.name}" }
       clip.fields["f{at}"] = value
       clips.push(clip)
     }
@@ -85,10 +145,51 @@ fn Design.clips(self, at: Size = 0) -> List<Clip> {
   clips
 }
 
+// Each set of fields that the text could stand for, from part `at` on.
+fn Design.readings(self, text: Str, at: Size = 0) -> List<Map<Text, Text>> {
+  if_ended: List<Map<Text, Text>> = if text == @ending.text { [Map()] } else { [] }
+  current = @parts.get(at) else return if_ended
+  var readings: List<Map<Text, Text>> = match current.presence {
+    :required => []
+    :optional => @readings(text, at + 1)
+    :optional_with_rest => if_ended
+  }
+
+  for (first, rest) in cuts(text) {
+    spelling =
+      first.strip_prefix(current.before.text)?.strip_suffix(current.after.text) else continue
+    for value in current.kind.values_spelled(spelling) {
+      for later in @readings(rest, at + 1) {
+        var fields = later
+        fields["f{at}"] = value
+        readings.push(fields)
+      }
+    }
+  }
+
+  readings
+}
+
+// Each way to cut the text in two.
+fn cuts(text: Str) -> List<(Text, Text)> {
+  chars = text.char_list()
+  List.filled_by(chars.size + 1, at => (Text.from_chars(chars[..at]), Text.from_chars(chars[at..])))
+}
+
+// An open length has too many names to list, so a refusal is judged by the name that it shows.
 test "a convention is refused just when two sets of fields share a name" (design: Design) {
+  _ = description.compile(design.source()) catch refusal {
+    if design.has_required_field() {
+      shown = refusal.message.split('"').get(1) else panic("no name is shown: {refusal.message}")
+      expect design.readings(shown).size > 1
+    }
+
+    return
+  }
+
   clips = design.clips()
-  are_distinct = Set.of(clips.map(clip => copy clip.name)).size == clips.size
-  expect (design.compile() is not none) == (are_distinct and design.has_required_field())
+  expect design.has_required_field()
+  expect Set.of(clips.map(clip => copy clip.name)).size == clips.size
 }
 
 test "a convention writes and reads all of its names, and no others" (
@@ -102,10 +203,15 @@ test "a convention writes and reads all of its names, and no others" (
     expect naming.read(clip.name) == clip.fields
   }
 
-  valid = Set.of(clips.map(clip => copy clip.name))
   for pick in picks {
     for name in near_misses(clips[pick % clips.size].name) {
-      if not valid.has(name) { expect naming.read(name) fails _ }
+      readings = design.readings(name)
+      if readings.is_empty() {
+        expect naming.read(name) fails _
+      } else {
+        expect readings == [naming.read(name)]
+        expect naming.write(readings[0]) == name
+      }
     }
   }
 }
@@ -113,10 +219,10 @@ test "a convention writes and reads all of its names, and no others" (
 // The name with one character added, changed or removed.
 fn near_misses(name: Str) -> List<Text> {
   var names = List<Text>()
-  for at in 0..=name.size {
-    for text in ["", "0", "1", "a", "-"] {
-      names.push("{name[..at]}{text}{name[at..]}")
-      if at < name.size { names.push("{name[..at]}{text}{name[at + 1..]}") }
+  for (first, rest) in cuts(name) {
+    for text in ["", "0", "1", "a", "-", "é"] {
+      names.push("{first}{text}{rest}")
+      if rest.chars.first() is some(char) { names.push("{first}{text}{rest[char.utf8_size()..]}") }
     }
   }
 
@@ -135,17 +241,22 @@ fn Design.fills_brackets(self, clip: Clip, start: Size) -> Bool {
 
 // The clip under this design, if each field that it has a place for fits and none is missing.
 fn Design.adopt(self, clip: Clip) -> Clip? {
-  var adopted = Clip {}
+  var adopted = Clip { name: "" }
   for at, each in @parts {
     if each.presence == :optional_with_rest and not @fills_brackets(clip, at) { break }
     if each.presence == :optional and not clip.fields.has("f{at}") { continue }
     value = try clip.fields.get("f{at}")
-    (_, spelling) = try each.kind.spellings().first_where(((known, _)) => known == value)
-    adopted.name += "{each.separator.text}{spelling}"
+    adopted.name += try each.spell(value)
     adopted.fields["f{at}"] = value
   }
 
+  adopted.name += @ending.text
   adopted
+}
+
+// What a drive makes of a name, for the characters that the kinds use.
+fn on_drive(name: Str) -> Text {
+  name.trim().lower_ascii().replace("É", "é").replace("e\u{301}", "é")
 }
 
 test "a plan renames every clip that can be, and no other" (
@@ -172,7 +283,7 @@ test "a plan renames every clip that can be, and no other" (
     var has_rival = false
     for other, clip in clips {
       names = [clip.name, adopted[other]?.name else clip.name]
-      if other != at and names.any(name => name.equals_no_case_ascii(wanted.name)) {
+      if other != at and names.any(name => on_drive(name) == on_drive(wanted.name)) {
         has_rival = true
       }
     }
