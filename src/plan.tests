@@ -1,11 +1,11 @@
 import ./description
 
-const fields = "\nfield a text 1+ A-Z a-z é \u{301}\nfield b text 1+ A-Z a-z"
+const fields = "\nfield a text 1+ A-Z a-z é \u{301} space\nfield b text 1+ A-Z a-z"
 
 // Plans a change from names such as x_y, and lists each clip's new name or why it's held.
 fn planned(target: Str, names: Str) -> Text {
   converter = Converter(description.compile(`name {a}_{b}` + fields), description.compile(target))
-  outcomes = decide(converter, names.words().map(word => copy word))
+  outcomes = decide(converter, names.split(',').filter(name => name != "").map(name => copy name))
     .map(decision => match decision {
       :rename(new) => new.name
       :hold(:unreadable(_)) => "unreadable"
@@ -16,26 +16,36 @@ fn planned(target: Str, names: Str) -> Text {
   outcomes.join(" ")
 }
 
-const only_a = "name \{a\}\nfield a text 1-2 A-Z a-z é \u{301}"
+const only_a = "name \{a\}\nfield a text 1-2 A-Z a-z é \u{301} space"
 const swapped = `name {b}_{a}` + fields
 
 test "a clip that can't be converted doesn't hold up the others" {
-  expect planned(only_a, "x_p 7 long_p y_p") == "x unreadable unwritable y"
+  expect planned(only_a, "x_p,7,long_p,y_p") == "x unreadable unwritable y"
   expect planned(only_a, "") == ""
 }
 
 test "if several clips would get one name, none of them does" {
-  expect planned(only_a, "x_p y_p x_q x_r") == "clash:2 y clash:0 clash:0"
-  expect planned(only_a, "x_p x_p") == "clash:1 clash:0"
+  expect planned(only_a, "x_p,y_p,x_q,x_r") == "clash:2 y clash:0 clash:0"
+  expect planned(only_a, "x_p,x_p") == "clash:1 clash:0"
 }
 
 test "names clash if they differ only in case or in how an accent is encoded" {
-  expect planned(only_a, each("x_p X_q", "é_p e\u{301}_q")) == "clash:1 clash:0"
+  expect planned(only_a, each("x_p,X_q", "é_p,e\u{301}_q")) == "clash:1 clash:0"
+}
+
+test "names clash if they differ only in spaces at their ends" {
+  expect planned(only_a, each("x_p,x _q", "x_p, x_q", " x_p,X _q")) == "clash:1 clash:0"
+  expect planned(only_a, each("x_p,x ", "x_p, x", "x_p,  x  ", "x _p,x")) == "clash:1 unreadable"
+}
+
+test "an accent, or a space inside a name, tells names apart" {
+  expect planned(only_a, "e_p,é_p") == "e é"
+  expect planned(swapped, "x_p, x_p,  x_p") == "p_x p_ x p_  x"
 }
 
 test "a clip never takes another's present name" {
-  expect planned(only_a, "x_p X") == "clash:1 unreadable"
-  expect planned(swapped, "x_y y_x") == "clash:1 clash:0"
+  expect planned(only_a, "x_p,X") == "clash:1 unreadable"
+  expect planned(swapped, "x_y,y_x") == "clash:1 clash:0"
 }
 
-test "a clip doesn't clash with itself" { expect planned(swapped, "x_x y_Y") == "x_x Y_y" }
+test "a clip doesn't clash with itself" { expect planned(swapped, "x_x,y_Y") == "x_x Y_y" }
