@@ -1,5 +1,6 @@
 // These tests run the real main on a simulated machine.
 import server/scenarios { CommandResult, run_command }
+import ./model { Design, Outcome, Pick }
 
 const camera: Str = embed "../examples/camera.clips"
 const editorial: Str = embed "../examples/editorial.clips"
@@ -116,6 +117,119 @@ test "a plan lists each clip, with what it loses or why it's held" with scenario
       stderr: "2 to rename, 0 to keep, 4 to hold; 2 would lose information\n",
     }
   })
+}
+
+// Plans a change between two descriptions.
+fn run_plan(from: Str, to: Str, list: Str) -> CommandResult {
+  scenarios.write_file("from", from)
+  scenarios.write_file("to", to)
+  run_command("plan from to", input: list)
+}
+
+test "every field that a clip loses is printed, in the old name's order" with scenarios {
+  with_tool(() => {
+    by_scene = "name S\{scene\}.mov\nfield scene number 3"
+    expect run_plan(camera, by_scene, "A007_S12.mov\nB002_S13T03_CU.mov") == CommandResult {
+      stdout: """
+        rename\tA007_S12.mov\tS012.mov\tloses camera=A, reel=7
+        rename\tB002_S13T03_CU.mov\tS013.mov\tloses camera=B, reel=2, take=3, shot=close up
+
+        """,
+      stderr: "2 to rename, 0 to keep, 0 to hold; 2 would lose information\n",
+    }
+  })
+}
+
+test "a clip that keeps its name may still lose a field" with scenarios {
+  with_tool(() => {
+    a_only = "name A\{reel\}_S\{scene\}.mov\nfield reel number 3\nfield scene number 1+"
+    expect run_plan(camera, a_only, "A007_S12.mov\nB002_S12.mov") == CommandResult {
+      stdout: """
+        keep\tA007_S12.mov\tA007_S12.mov\tloses camera=A
+        rename\tB002_S12.mov\tA002_S12.mov\tloses camera=B
+
+        """,
+      stderr: "1 to rename, 1 to keep, 0 to hold; 2 would lose information\n",
+    }
+  })
+}
+
+test "a change of case is a rename, and a name that's listed twice is held" with scenarios {
+  with_tool(() => {
+    capitals = camera.replace(".mov", ".MOV")
+    expect run_plan(camera, capitals, "A007_S1.mov\nA007_S2.mov\nA007_S1.mov") == CommandResult {
+      exit_code: 1,
+      stdout: """
+        hold\tA007_S1.mov\t\tit's listed more than once
+        rename\tA007_S2.mov\tA007_S2.MOV\t
+        hold\tA007_S1.mov\t\tit's listed more than once
+
+        """,
+      stderr: "1 to rename, 0 to keep, 2 to hold; 0 would lose information\n",
+    }
+  })
+}
+
+// Whether the note gives the model's reason for holding the clip.
+fn is_reason(note: Str, names: [Text], at: Size, outcome: Outcome) -> Bool {
+  match outcome {
+    :named(_, _) => false
+    :unreadable => note.starts_with("expected ")
+    :unwritable(:missing(name)) => note == "{name} is missing"
+    :unwritable(:does_not_fit(name, value)) => note.starts_with("{name}={value} doesn't fit: ")
+    :clash(new_name, rivals) => rivals.any(rival => if names[rival] == names[at] {
+      note == "it's listed more than once"
+    } else {
+      note == "{new_name} would clash with the clip {names[rival]}"
+    })
+  }
+}
+
+fn expect_models_plan(from: Design, to: Design, picks: [Pick]) {
+  names = model.folder(from, to, picks)
+  printed = run_plan(from.source(), to.source(), names.join("\n"))
+  lines = printed.stdout.lines()
+  expect lines.size == names.size
+
+  var renamed = 0, kept = 0, held = 0, losing = 0
+  for at, outcome in model.outcomes(from, to, names) {
+    :named(new_name, lost) = outcome else {
+      held += 1
+      expect lines[at].strip_prefix("hold\t{names[at]}\t\t") is some(note)
+        and is_reason(note, names, at, outcome)
+      continue
+    }
+
+    // The model's fields are in the order of their names.
+    losses = lost.keys().sorted().map(key => "{key}={lost[key]}").join(", ")
+    note = if lost.is_empty() { "" } else { "loses {losses}" }
+    action = if new_name == names[at] { "keep" } else { "rename" }
+    expect lines[at] == "{action}\t{names[at]}\t{new_name}\t{note}"
+    if action == "keep" { kept += 1 } else { renamed += 1 }
+    if not lost.is_empty() { losing += 1 }
+  }
+
+  expect printed.stderr
+    == "{renamed} to rename, {kept} to keep, {held} to hold; {losing} would lose information\n"
+  expect printed.exit_code == u8(held > 0)
+}
+
+test "a printed plan is the model's" (from: Design, to: Design, picks: List<Pick>) with scenarios {
+  source = from.compile() else return
+  target = to.compile() else return
+  _ = Converter(source, target) catch _ { return }
+  with_tool(() => expect_models_plan(from, to, picks))
+}
+
+// Unrelated designs seldom agree on a name, so few of their clips are kept.
+test "a printed plan is the model's, if the new convention just drops some fields" (
+  from: Design,
+  dropped: u8,
+  picks: List<Pick>,
+) with scenarios {
+  to = Design { ..from, parts: from.parts[..from.parts.size - dropped % from.parts.size] }
+  if from.compile() is none or to.compile() is none { return }
+  with_tool(() => expect_models_plan(from, to, picks))
 }
 
 test "a list may have a byte-order mark, CR LF and empty lines" with scenarios {

@@ -4,28 +4,29 @@ import ./convention { Convention }
 import ./converter { Converter }
 import ./description
 import ./plan
+import ./writer { Unwritable }
 
 // These share their characters, so that many conventions are ambiguous and many names clash.
-table FixedText | text: Str {
-  nothing       | ""
-  dash          | "-"
-  one           | "1"
-  accent        | "é"
+pub table FixedText | text: Str {
+  nothing           | ""
+  dash              | "-"
+  one               | "1"
+  accent            | "é"
 }
 
-table Kind    | declaration: Str {
-  digit       | "number 1"
-  padded      | "number 2"
-  growing     | "number 1-2"
-  wide        | "number 2-4"
-  open_number | "number 1+"
-  open_padded | "number 2+"
-  letter      | "text 1 a A"
-  word        | "text 1-2 a 1 -"
-  open_word   | "text 2+ a 1 -"
-  accented    | "text 1+ e è-é É \u{301} 🎬 space"
-  coded       | "codes\n  a = 1\n  a1 = a\n  B = 11"
-  foreign     | "codes\n  é = 1\n  é1 = é\n  夜 = a"
+pub table Kind | declaration: Str {
+  digit        | "number 1"
+  padded       | "number 2"
+  growing      | "number 1-2"
+  wide         | "number 2-4"
+  open_number  | "number 1+"
+  open_padded  | "number 2+"
+  letter       | "text 1 a A"
+  word         | "text 1-2 a 1 -"
+  open_word    | "text 2+ a 1 -"
+  accented     | "text 1+ e è-é É \u{301} 🎬 space"
+  coded        | "codes\n  a = 1\n  a1 = a\n  B = 11"
+  foreign      | "codes\n  é = 1\n  é1 = é\n  夜 = a"
 }
 
 // Returns none if a field of this kind can't hold the value.
@@ -86,21 +87,21 @@ fn Kind.values_spelled(self, spelling: Str) -> List<Text> {
 }
 
 // `optional_with_rest` puts all the later parts inside this one's brackets.
-type Presence = required | optional | optional_with_rest
+pub type Presence = required | optional | optional_with_rest
 
-data Part { before: FixedText, kind: Kind, after: FixedText, presence: Presence }
+pub data Part { before: FixedText, kind: Kind, after: FixedText, presence: Presence }
 
 fn Part.spell(self, value: Str) -> Text? { "{@before.text}{try @kind.spell(value)}{@after.text}" }
 
 // The fields are called f0, f1 and f2. The ending is outside all the brackets.
-data Design { parts: List<Part>, ending: FixedText }
+pub data Design { parts: List<Part>, ending: FixedText }
   where 1 <= parts.size <= 3, parts.count(each => each.kind is :padded | :growing) <= 1
 
 fn Design.has_required_field(self) -> Bool {
   @parts.first_where(each => each.presence != :optional)?.presence == :required
 }
 
-fn Design.source(self) -> Text {
+pub fn Design.source(self) -> Text {
   var template = "", closing = "", declarations = ""
   for at, each in @parts {
     text = "{each.before.text}\{f{at}\}{each.after.text}"
@@ -117,11 +118,11 @@ fn Design.source(self) -> Text {
   "name {template}{closing}{@ending.text}{declarations}"
 }
 
-fn Design.compile(self) -> Convention? {
+pub fn Design.compile(self) -> Convention? {
   description.compile(@source()) catch _ { return none }
 }
 
-data Clip { name: Text, fields: Map<Text, Text> = Map() }
+pub data Clip { name: Text, fields: Map<Text, Text> = Map() }
 
 // Each name that the kinds' values make, from part `at` on.
 fn Design.clips(self, at: Size = 0) -> List<Clip> {
@@ -239,14 +240,14 @@ fn Design.fills_brackets(self, clip: Clip, start: Size) -> Bool {
   clip.fields.has("f{start}")
 }
 
-// The clip under this design, if each field that it has a place for fits and none is missing.
-fn Design.adopt(self, clip: Clip) -> Clip? {
+// The clip under this design. Fails if a field that it has a place for is missing or doesn't fit.
+fn Design.adopt(self, clip: Clip) -> Clip {
   var adopted = Clip { name: "" }
   for at, each in @parts {
     if each.presence == :optional_with_rest and not @fills_brackets(clip, at) { break }
     if each.presence == :optional and not clip.fields.has("f{at}") { continue }
-    value = try clip.fields.get("f{at}")
-    adopted.name += try each.spell(value)
+    value = clip.fields.get("f{at}") else fail Unwritable.missing("f{at}")
+    adopted.name += each.spell(value) else fail Unwritable.does_not_fit("f{at}", value)
     adopted.fields["f{at}"] = value
   }
 
@@ -259,40 +260,72 @@ fn on_drive(name: Str) -> Text {
   name.trim().lower_ascii().replace("É", "é").replace("e\u{301}", "é")
 }
 
+pub type Outcome =
+  | named(new_name: Text, lost: Map<Text, Text>)
+  | unreadable
+  | unwritable(Unwritable)
+  | clash(new_name: Text, rivals: List<Size>)
+
+fn outcome_alone(from: Design, to: Design, name: Str) -> Outcome {
+  [fields] = from.readings(name) else return :unreadable
+  adopted = to.adopt(Clip { name, fields }) catch problem { return :unwritable(problem) }
+  :named(adopted.name, fields.filter((key, _) => not adopted.fields.has(key)))
+}
+
+pub fn outcomes(from: Design, to: Design, names: [Text]) -> List<Outcome> {
+  alone = names.map(name => outcome_alone(from, to, name))
+  List.filled_by(names.size, at => {
+    :named(wanted, _) = alone[at] else return alone[at]
+    var rivals = List<Size>()
+    for other, name in names {
+      has_it = on_drive(name) == on_drive(wanted)
+      wants_it = alone[other] is :named(also, _) and on_drive(also) == on_drive(wanted)
+      if other != at and (has_it or wants_it) { rivals.push(other) }
+    }
+
+    if rivals.is_empty() { alone[at] } else { :clash(wanted, rivals) }
+  })
+}
+
+// What a folder may hold: clips under either design, and ones whose names were mistyped.
+pub type Pick = old_clip(u16) | new_clip(u16) | mistyped(clip: u16, slip: u16)
+
+pub fn folder(from: Design, to: Design, picks: [Pick]) -> List<Text> {
+  old_clips = from.clips()
+  new_clips = to.clips()
+  names = picks.map(pick => match pick {
+    :old_clip(at) => copy old_clips[at % old_clips.size].name
+    :new_clip(at) => copy new_clips[at % new_clips.size].name
+    :mistyped(at, slip) => {
+      slips = near_misses(old_clips[at % old_clips.size].name)
+      copy slips[slip % slips.size]
+    }
+  })
+
+  names.filter(name => not name.is_empty())
+}
+
 test "a plan renames every clip that can be, and no other" (
   from: Design,
   to: Design,
-  picks: List<u16>,
+  picks: List<Pick>,
 ) {
   source = from.compile() else return
   target = to.compile() else return
-  known = from.clips()
-  clips = picks.map(pick => known[pick % known.size])
-  adopted = clips.map(clip => to.adopt(clip))
+  names = folder(from, to, picks)
+  expected = outcomes(from, to, names)
   connection = Converter(source, target) catch _ {
-    expect adopted.all(clip => clip is none)
+    expect expected.all(outcome => outcome is :unreadable | :unwritable(_))
     return
   }
 
-  for at, decision in plan.decide(connection, clips.map(clip => copy clip.name)) {
-    wanted = adopted[at] else {
-      expect decision is :hold(:unwritable(_))
-      continue
-    }
-
-    var has_rival = false
-    for other, clip in clips {
-      names = [clip.name, adopted[other]?.name else clip.name]
-      if other != at and names.any(name => on_drive(name) == on_drive(wanted.name)) {
-        has_rival = true
-      }
-    }
-
-    if has_rival {
-      expect decision is :hold(:clash(_, _))
-    } else {
-      left_out = clips[at].fields.filter((name, _) => not wanted.fields.has(name))
-      expect decision == :rename(convention.Written { name: wanted.name, left_out })
+  for at, decision in plan.decide(connection, names) {
+    match expected[at] {
+      :named(name, left_out) => expect decision == :rename(convention.Written { name, left_out })
+      :unreadable => expect decision is :hold(:unreadable(_))
+      :unwritable(problem) => expect decision == :hold(:unwritable(problem))
+      :clash(new_name, rivals) =>
+        expect rivals.any(rival => decision == :hold(:clash(new_name, rival)))
     }
   }
 }
