@@ -74,6 +74,34 @@ test "a malformed code table is refused" {
   expect refusal(head + "CU = close # up") == "3: a comment needs its own line"
 }
 
+test "a field has the lengths that it states" (least: Width, other: Width?, is_number: Bool) {
+  most = other.map(width => max(width, least))
+  length = if most is some(width) { "{least}-{width}" } else { "{least}+" }
+  kind = if is_number { "number {length}" } else { "text {length} 7" }
+  naming = compile("name \{a\}\nfield a {kind}")
+  for size in [least - 1, least, most else 999, (most else 999) + 1] {
+    name = "7".repeat(size)
+    if least <= size <= (most else size) {
+      expect naming.read(name).get("a") == name
+    } else {
+      expect naming.read(name) fails _
+    }
+  }
+}
+
+// A plan would print a control character as U+FFFD, and so show a name that isn't the clip's.
+test "no part of a description lets a name contain / or a control character" {
+  char = each('/', '\0', '\r', '\u{1b}', '\u{7f}', '\u{85}', '\u{2028}', '\u{202e}')
+  source = each(
+    "name x{char}x\{a\}\nfield a number 1",
+    "name \{a\}\nfield a codes\n  x{char}x = y",
+    "name \{a\}\nfield a text 1 {char}-{char}",
+    "name \{a\}\nfield a text 1 !-\u{3000}",
+  )
+
+  expect refusal(source).contains("contain /") or refusal(source).contains("control character")
+}
+
 test "a damaged description never causes a panic or a hang" (position: u16, replacement: Char?) {
   var chars = everything.char_list()
   at = Int(position) % chars.size

@@ -84,6 +84,14 @@ test "a name that can't be read is explained" with scenarios {
   })
 }
 
+test "a refusal states a range of lengths, and names a space" with scenarios {
+  with_tool(() => {
+    scenarios.write_file("titled", "name \{title\}\nfield title text 2-4 a-z - space")
+    expect run_command("write titled title=x")
+      == failure(1, "title=x doesn't fit: it must be 2 to 4 characters of a-z - space")
+  })
+}
+
 test "bad arguments and files are reported" with scenarios {
   with_tool(() => {
     expect run_command("check empty") == failure(1, "empty: there's no name line")

@@ -1,4 +1,7 @@
+import tasks
+import ./field { Field }
 import ./helpers { sample_pattern }
+import ./matcher { CharRange, Length }
 
 fn pieces(template: Str, name: Str) -> Text {
   split(sample_pattern(template), name).map(token => token.text).join("|")
@@ -28,4 +31,15 @@ test "a mismatch says how far the name fitted" {
   expect pieces(template, "001.mxf") fails Mismatch { rest: ".mxf", expected: [2, 4] }
   expect pieces(template, "001_T002.mov") fails Mismatch { rest: "2.mov", expected: [4] }
   expect pieces(template, "001.move") fails Mismatch { rest: "e", expected: [5] }
+}
+
+test "a name that could be begun in very many ways is refused quickly" {
+  kind: field.Kind = :text([CharRange { low: 'x', high: 'x' }], Length { least: 1, most: none })
+  many = Pattern { steps: List.filled_by(30, at => :piece(:field(Field("f{at}", kind)))) }
+  rest = tasks.isolated(limits: tasks.Limits { cpu: :total(5s) }, () => {
+    _ = split(many, "x".repeat(60) + "?") catch mismatch { return mismatch.rest }
+    ""
+  })
+
+  expect rest == "?"
 }
