@@ -38,14 +38,30 @@ pub fn decide(converter: Converter, old_names: [Text]) -> List<Decision> {
     if decision is :rename(new) { converter.convert(old_names[at]) == new }
   }
 
+  // A clip is only held if it can't be converted, or if another has or would get its new name.
+  claim every at, decision in result {
+    match decision {
+      :rename(_) => true
+      :hold(:unreadable(_) | :unwritable(_)) => converter.convert(old_names[at]) fails _
+      :hold(:clash(new_name, rival)) => rival != at
+        and rival < old_names.size
+        and converter.convert(old_names[at]).name == new_name
+        and (file_key(old_names[rival]) == file_key(new_name)
+          or file_key(converter.convert(old_names[rival]).name) == file_key(new_name))
+    }
+  }
+
   proposals = old_names.map(name => propose(converter, name))
   rivals = find_rivals(proposals)
   var decisions = List<Decision>()
   for at, proposal in proposals {
     invariant decisions.size == at
     invariant every done, decision in decisions {
-      if decision is :rename(_) {
-        identical(decision, proposals[done].decision) and rivals[done] is none
+      if decision is :hold(:clash(new_name, rival)) {
+        proposals[done].decision is :rename(new) and new.name == new_name and rivals[done] == rival
+      } else {
+        identical(decision, proposals[done].decision)
+          and if decision is :rename(_) { rivals[done] is none }
       }
     }
 
@@ -66,6 +82,12 @@ fn propose(converter: Converter, old_name: Str) -> Proposal {
   claim result.old_key == file_key(old_name)
   claim if result.decision is :rename(new) {
     result.new_key == file_key(new.name) and converter.convert(old_name) == new
+  }
+
+  claim if result.decision is :hold(obstacle) {
+    result.new_key == result.old_key
+      and obstacle is not :clash(_, _)
+      and converter.convert(old_name) fails _
   }
 
   old_key = file_key(old_name)
