@@ -6,7 +6,6 @@ import ./convention { Convention, NoPlaceFor }
 import ./converter { Converter }
 import ./description
 import ./field { Fields }
-import ./plan
 import ./report
 import ./wording
 import ./writer { Unwritable }
@@ -25,8 +24,12 @@ type Failure = refused(Text) | bad_input(Text)
 const exit_refused: u8 = 1
 const exit_trouble: u8 = 2
 
+spec fn ended(lines: [Text]) -> [u8] { lines.flat_map(line => "{line}\n".bytes) }
+
 // Fails if any output is lost, so that half a plan can't pass for a whole one.
 fn print_lines(lines: [Text]) {
+  claim if succeeds { io.printed() == ended(lines) }
+
   io.with_stdout(add => {
     for line in lines { add("{line}\n") }
   })
@@ -92,7 +95,16 @@ fn read_list(list: cli.FileOrDash?) -> List<Text> {
 }
 
 fn print_plan(connection: Converter, old_names: [Text]) -> u8 {
-  rows = report.rows(connection, old_names, plan.decide(connection, old_names))
+  // Each row is printed once, in order, and nothing else is.
+  claim if succeeds {
+    io.printed() == ended(report.rows(connection, old_names).map(row => row.line()))
+  }
+
+  claim if succeeds {
+    result == if report.rows(connection, old_names).any(row => row.action == :hold) { 1 } else { 0 }
+  }
+
+  rows = report.rows(connection, old_names)
   print_lines(rows.map(row => row.line()))
   io.print_error(report.summary(rows))
   if rows.any(row => row.action == :hold) { exit_refused } else { 0 }

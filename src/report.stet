@@ -1,17 +1,60 @@
 // Lays a plan out for people and for scripts.
 import printf { replace_control_chars }
 import ./converter { Converter }
-import ./field
-import ./plan { Decision, Obstacle }
+import ./field { Fields }
+import ./plan { Obstacle, file_key }
 import ./wording
 
 pub type Action = rename | keep | hold
 
 pub data Row { action: Action, old_name: Text, new_name: Text, note: Text }
 
-pub fn rows(converter: Converter, old_names: [Text], decisions: [Decision]) -> List<Row> {
-  require decisions.size == old_names.size
+pub fn rows(converter: Converter, old_names: [Text]) -> List<Row> {
+  // Each clip has one row, in the list's order.
+  claim result.size == old_names.size
+  claim every at, row in result { row.old_name == old_names[at] }
 
+  // A row that isn't held has that clip's own new name, and lists just what that name loses.
+  claim every row in result {
+    if row.action != :hold {
+      row.new_name == converter.convert(row.old_name).name
+        and row.note == loss_note(converter.convert(row.old_name).left_out)
+    }
+  }
+
+  claim every row in result {
+    match row.action {
+      :rename => row.new_name != row.old_name
+      :keep => row.new_name == row.old_name
+      :hold => row.new_name == ""
+    }
+  }
+
+  // Whoever carries out any of the rows, in any order, overwrites no listed clip.
+  claim every at, row in result {
+    every other_at, other in result {
+      if row.action != :hold and other_at != at {
+        file_key(row.new_name) != file_key(other.old_name)
+          and (other.action == :hold or file_key(row.new_name) != file_key(other.new_name))
+      }
+    }
+  }
+
+  // A clip that can be converted is only held if another has or would get its new name.
+  claim every at, row in result {
+    if row.action == :hold {
+      if converter.convert(row.old_name) returns new {
+        any other_at, other in old_names {
+          other_at != at
+            and (file_key(other) == file_key(new.name)
+              or (converter.convert(other) returns also
+                and file_key(also.name) == file_key(new.name)))
+        }
+      }
+    }
+  }
+
+  decisions = plan.decide(converter, old_names)
   List.filled_by(old_names.size, at => {
     old_name = old_names[at]
     match decisions[at] {
@@ -19,7 +62,7 @@ pub fn rows(converter: Converter, old_names: [Text], decisions: [Decision]) -> L
         action: if new.name == old_name { :keep } else { :rename },
         old_name,
         new_name: new.name,
-        note: if new.left_out.is_empty() { "" } else { "loses {field.listed(new.left_out)}" },
+        note: loss_note(new.left_out),
       }
       :hold(obstacle) => Row {
         action: :hold,
@@ -29,6 +72,17 @@ pub fn rows(converter: Converter, old_names: [Text], decisions: [Decision]) -> L
       }
     }
   })
+}
+
+fn loss_note(lost: Fields) -> Text {
+  claim result
+    == if lost.is_empty() {
+      ""
+    } else {
+      "loses " + lost.entry_list().map(each => "{each.key}={each.value}".bytes).join(", ")
+    }
+
+  if lost.is_empty() { "" } else { "loses {field.listed(lost)}" }
 }
 
 fn explain(converter: Converter, old_names: [Text], at: Size, obstacle: Obstacle) -> Text {
@@ -42,6 +96,10 @@ fn explain(converter: Converter, old_names: [Text], at: Size, obstacle: Obstacle
 
 // Always has four columns, even if a listed name contains a tab.
 pub fn Row.line(self) -> Text {
+  claim result
+    == "{@action.name}\t{replace_control_chars(@old_name)}\t"
+      + "{replace_control_chars(@new_name)}\t{replace_control_chars(@note)}"
+
   [@action.name, @old_name, @new_name, @note].map(cell => replace_control_chars(cell)).join("\t")
 }
 
