@@ -2,6 +2,7 @@
 //
 // Every kind of piece compiles to this one state machine, so the reader and the boundary check
 // don't need to know about numbers, text or code tables.
+part proofs/matcher
 
 // No file system in common use has longer names.
 pub const max_width = 255
@@ -11,12 +12,31 @@ pub type Width = Int where 1 <= it <= max_width
 // How many characters a piece has. With no `most`, it may be any length from `least` up.
 pub data Length { least: Width, most: Width? } where least <= (most else least)
 
+pub spec fn Length.allows(self, count: Int) -> Bool {
+  @least <= count and if @most is some(most) { count <= most }
+}
+
 pub data CharRange { low: Char, high: Char } where low <= high
 
 pub fn CharRange.has(self, char: Char) -> Bool { @low <= char <= @high }
 
 pub fn CharRange.first_shared(self, other: CharRange) -> Char? {
   if @has(other.low) { other.low } else if other.has(@low) { @low } else { none }
+}
+
+pub spec fn is_among(char: Char, ranges: [CharRange]) -> Bool {
+  any range in ranges { range.low <= char <= range.high }
+}
+
+pub spec fn is_text(chars: [Char], allowed: [CharRange], length: Length) -> Bool {
+  length.allows(chars.size) and every char in chars { is_among(char, allowed) }
+}
+
+// Only a number of the least length can begin with a zero, so each number has one spelling.
+pub spec fn is_number(chars: [Char], length: Length) -> Bool {
+  length.allows(chars.size)
+    and (every char in chars { '0' <= char <= '9' })
+    and (chars.size == length.least or chars[0] != '0')
 }
 
 pub data Edge { chars: CharRange, to: Size }
@@ -36,18 +56,37 @@ pub fn Matcher.of_words(words: [Text]) -> Matcher {
 }
 
 pub fn Matcher.of_text(allowed: [CharRange], length: Length) -> Matcher {
+  claim every text: Text {
+    result.accepts(text) == is_text(text.chars.remaining(), allowed, length)
+  }
+
   var matcher = Matcher { states: [State {}] }
   matcher.add_run(allowed, allowed, length)
+  prove every text: Text {
+    matcher.accepts(text) == is_text(text.chars.remaining(), allowed, length)
+  } by {
+    text_is_matched(matcher, allowed, length, text.chars.remaining())
+  }
+
   matcher
 }
 
-// Matches numbers that are padded with zeros to the least length. A longer number can't begin with
-// a zero, so that each number has one spelling.
+// Matches numbers that are padded with zeros to the least length.
 pub fn Matcher.of_number(length: Length) -> Matcher {
+  claim every text: Text {
+    result.accepts(text) == is_number(text.chars.remaining(), length)
+  }
+
   padded = Length { least: length.least, most: length.least }
   var matcher = Matcher { states: [State {}] }
   matcher.add_run([CharRange { low: '1', high: '9' }], [digits], length)
   matcher.add_run([CharRange { low: '0', high: '0' }], [digits], padded)
+  prove every text: Text {
+    matcher.accepts(text) == is_number(text.chars.remaining(), length)
+  } by {
+    number_is_matched(matcher, length, padded, text.chars.remaining())
+  }
+
   matcher
 }
 
@@ -62,8 +101,53 @@ fn Matcher.add_word(edit self, word: Str) {
 
 // Adds the spellings that have one of the `first` characters, and then only `later` ones.
 fn Matcher.add_run(edit self, first: [CharRange], later: [CharRange], length: Length) {
+  proved require @states.size > 0
+  claim @states.size == old @states.size + length.states()
+  claim every other in 0..old @states.size { @is_complete(other) == (old self).is_complete(other) }
+  claim every other in 0..old @states.size {
+    every char: Char {
+      @next(other, char)
+        == if other == 0 and is_among(char, first) {
+          (old self).next(0, char) else old @states.size
+        } else {
+          (old self).next(other, char)
+        }
+    }
+  }
+
+  claim @has_run(old @states.size, later, length)
+
+  spec base = @states.size
   var state: Size = 0
   for count in 1..=(length.most else length.least) {
+    invariant @states.size == base + count - 1
+    invariant state == if count == 1 { 0 } else { @states.size - 1 }
+    invariant every other in 0..@states.size {
+      @is_complete(other)
+        == if other < base {
+          (old self).is_complete(other)
+        } else {
+          other - base + 1 >= length.least
+        }
+    }
+
+    invariant every other in 0..base {
+      every char: Char {
+        @next(other, char)
+          == if other == 0 and count > 1 and is_among(char, first) {
+            (old self).next(0, char) else base
+          } else {
+            (old self).next(other, char)
+          }
+      }
+    }
+
+    invariant every other in base..@states.size {
+      every char: Char {
+        @next(other, char) == if other < state and is_among(char, later) { other + 1 } else { none }
+      }
+    }
+
     state = @add_state(state, if count == 1 { first } else { later })
     @states[state].is_complete = count >= length.least
   }
@@ -79,6 +163,19 @@ fn Matcher.add_state(edit self, previous: Size, ranges: [CharRange]) -> Size {
 }
 
 fn Matcher.connect(edit self, state: Size, ranges: [CharRange], to: Size) {
+  claim @states.size == old @states.size
+  claim every other: Size { @is_complete(other) == (old self).is_complete(other) }
+  claim every other: Size {
+    every char: Char {
+      @next(other, char)
+        == if other == state and is_among(char, ranges) {
+          (old self).next(other, char) else to
+        } else {
+          (old self).next(other, char)
+        }
+    }
+  }
+
   for chars in ranges { @states[state].edges.push(Edge { chars, to }) }
 }
 
