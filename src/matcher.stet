@@ -50,8 +50,16 @@ const digits = CharRange { low: '0', high: '9' }
 
 // Matches each of the words, and nothing else.
 pub fn Matcher.of_words(words: [Text]) -> Matcher {
+  claim every text: Text { result.accepts(text) == words.has(text) }
+
   var matcher = Matcher { states: [State {}] }
-  for word in words { matcher.add_word(word) }
+  for at, word in words {
+    invariant matcher.is_tree()
+    invariant every text: Text { matcher.accepts(text) == words[..at].has(text) }
+
+    matcher.add_word(word)
+  }
+
   matcher
 }
 
@@ -91,12 +99,38 @@ pub fn Matcher.of_number(length: Length) -> Matcher {
 }
 
 fn Matcher.add_word(edit self, word: Str) {
+  proved require @is_tree()
+  claim @is_tree()
+  claim every text: Text { @accepts(text) == ((old self).accepts(text) or text == word) }
+
   var state: Size = 0
+  spec var done: [Char] = []
   for char in word.chars {
+    invariant @is_tree() and state < @states.size
+    invariant every text: Text { @accepts(text) == (old self).accepts(text) }
+    invariant done + _rest.chars.remaining() == word.chars.remaining()
+    invariant @walk(0, done) == state
+
+    spec before = self
     state = @next(state, char) else @add_state(state, [CharRange { low: char, high: char }])
+    prove @is_tree()
+    prove @grew_from(before)
+    prove every text: Text { @accepts(text) == before.accepts(text) } by {
+      growing_keeps_words(before, self, 0, text.chars.remaining())
+    }
+
+    proof growing_keeps_words(before, self, 0, done)
+    proof walk_one_more(self, 0, done, char)
+    spec done += [char]
   }
 
+  spec unmarked = self
   @states[state].is_complete = true
+  prove every text: Text { @accepts(text) == (unmarked.accepts(text) or text == word) } by {
+    same_edges_same_walk(unmarked, self, 0, text.chars.remaining())
+    one_way_to_each_state(unmarked, text.chars.remaining(), word.chars.remaining())
+    same_chars_same_text(text, word)
+  }
 }
 
 // Adds the spellings that have one of the `first` characters, and then only `later` ones.
@@ -226,4 +260,13 @@ pub proof fn walk_one_more(matcher: Matcher, start: Size, text: [Char], char: Ch
   if text.size > 0 and matcher.next(start, text[0]) is some(next) {
     walk_one_more(matcher, next, text[1..], char)
   }
+}
+
+pub proof fn same_chars_same_text(one: Str, other: Str) {
+  claim if one.chars.remaining() == other.chars.remaining() { one == other }
+
+  prove one.char_list().map(char => Int(u32(char))) == utf8_chars(one)
+  prove other.char_list().map(char => Int(u32(char))) == utf8_chars(other)
+
+  utf8_back(one, other)
 }

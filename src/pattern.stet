@@ -4,13 +4,9 @@ import ./matcher { Matcher }
 
 // Text that's the same in every name.
 pub type Fixed { pub readonly text: Text, pub readonly matcher: Matcher }
-  claim @matcher.accepts(@text)
+  claim every other: Text { @matcher.accepts(other) == (other == @text) }
 
-pub fn Fixed.new(text: Str) -> Fixed {
-  only_text = Matcher.of_words([text])
-  if not only_text.matches(text) { panic("a word's matcher accepts that word") }
-  Fixed { text, matcher: only_text }
-}
+pub fn Fixed.new(text: Str) -> Fixed { Fixed { text, matcher: Matcher.of_words([text]) } }
 
 pub type Piece = fixed(Fixed) | field(Field)
 

@@ -67,12 +67,3 @@ pub fn fields_of(pattern: Pattern, tokens: [Token]) -> Fields {
 
   fields
 }
-
-pub proof fn same_chars_same_text(one: Str, other: Str) {
-  claim if one.chars.remaining() == other.chars.remaining() { one == other }
-
-  prove one.char_list().map(char => Int(u32(char))) == utf8_chars(one)
-  prove other.char_list().map(char => Int(u32(char))) == utf8_chars(other)
-
-  utf8_back(one, other)
-}

@@ -187,7 +187,7 @@ proof fn readings_agree(
         one,
         joined(first[1..]),
       )
-      tokens.same_chars_same_text(first[0].text, second[0].text)
+      matcher.same_chars_same_text(first[0].text, second[0].text)
       next_step_is_reached(pattern, reached, step, 0, one)
       readings_agree(pattern, reached, step + 1, first[1..], second[1..])
     }

@@ -68,3 +68,81 @@ proof fn number_is_matched(matcher: Matcher, length: Length, padded: Length, tex
     run_counts(matcher, 1 + length.states(), [digits], padded, 1 + length.states(), text[1..])
   }
 }
+
+// Whether one character from one state, at most, leads to each state, and none to the start.
+spec fn Matcher.is_tree(self) -> Bool {
+  @states.size > 0 and every state: Size {
+    every char: Char {
+      if @next(state, char) is some(to) {
+        0 < to < @states.size and every other: Size {
+          every also: Char {
+            if @next(other, also) == to { other == state and also == char }
+          }
+        }
+      }
+    }
+  }
+}
+
+proof fn last_step(matcher: Matcher, start: Size, text: [Char]) {
+  require text.size > 0
+  decreases text.size
+  claim matcher.walk(start, text)
+    == if matcher.walk(start, text[..text.size - 1]) is some(state) {
+      matcher.next(state, text[text.size - 1])
+    } else {
+      none
+    }
+
+  if text.size > 1 and matcher.next(start, text[0]) is some(next) {
+    last_step(matcher, next, text[1..])
+  }
+}
+
+proof fn one_way_to_each_state(matcher: Matcher, one: [Char], other: [Char]) {
+  require matcher.is_tree()
+  decreases one.size
+  claim if matcher.walk(0, one) is some(state) and matcher.walk(0, other) == state { one == other }
+
+  if one.size > 0 { last_step(matcher, 0, one) }
+  if other.size > 0 { last_step(matcher, 0, other) }
+  if one.size > 0 and other.size > 0 {
+    one_way_to_each_state(matcher, one[..one.size - 1], other[..other.size - 1])
+  }
+}
+
+// Whether all that's been added is ways into dead ends.
+spec fn Matcher.grew_from(self, before: Matcher) -> Bool {
+  every state: Size {
+    @is_complete(state) == before.is_complete(state) and every char: Char {
+      @next(state, char) == before.next(state, char)
+        or (state < before.states.size
+          and before.next(state, char) is none
+          and @next(state, char) == before.states.size)
+    }
+  }
+}
+
+proof fn growing_keeps_words(before: Matcher, after: Matcher, state: Size, text: [Char]) {
+  require after.grew_from(before)
+  decreases text.size
+  claim after.completes(state, text) == before.completes(state, text)
+  claim if before.walk(state, text) is some(end) { after.walk(state, text) == end }
+
+  if text.size > 0 and after.next(state, text[0]) is some(next) {
+    growing_keeps_words(before, after, next, text[1..])
+  }
+}
+
+proof fn same_edges_same_walk(one: Matcher, other: Matcher, start: Size, text: [Char]) {
+  require every state: Size {
+    every char: Char { one.next(state, char) == other.next(state, char) }
+  }
+
+  decreases text.size
+  claim one.walk(start, text) == other.walk(start, text)
+
+  if text.size > 0 and one.next(start, text[0]) is some(next) {
+    same_edges_same_walk(one, other, next, text[1..])
+  }
+}
