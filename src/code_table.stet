@@ -6,6 +6,8 @@ pub type CodeTable {
 }
   // A meaning's code stands for that meaning.
   claim every meaning, code in @code_by_meaning { @meaning_by_code.get(code) == meaning }
+  // No meaning has a second code.
+  claim every code, meaning in @meaning_by_code { @code_by_meaning.get(meaning) == code }
 
 // What a new row has in common with an earlier one.
 pub type Repeated = code | meaning
@@ -13,6 +15,11 @@ pub type Repeated = code | meaning
 pub fn CodeTable.new() -> CodeTable { CodeTable {} }
 
 pub fn CodeTable.add(edit self, code: Str, meaning: Str) {
+  claim if succeeds { @meaning_of(code) == meaning }
+  claim every other: Text {
+    other == code or @meaning_of(other) == (old self).meaning_of(other)
+  }
+
   if @meaning_by_code.has(code) { fail Repeated.code }
   if @code_by_meaning.has(meaning) { fail Repeated.meaning }
   @meaning_by_code[code] = meaning

@@ -2,8 +2,10 @@
 //
 // A value is what a field says, whichever convention spells it: "7" for 007, and "close up" for CU.
 // Numbers stay as text, so they can be any length.
+part proofs/field
+
 import ./code_table { CodeTable }
-import ./matcher { CharRange, Length, Matcher }
+import ./matcher { CharRange, Length, Matcher, is_number, is_text }
 
 // The values of a clip's fields, by the fields' names.
 pub type Fields = Map<Text, Text>
@@ -17,7 +19,17 @@ pub spec fn is_part_of(part: Fields, whole: Fields) -> Bool {
 
 pub type Kind = text(allowed: List<CharRange>, length: Length) | number(Length) | codes(CodeTable)
 
+pub spec fn Kind.has_spelling(self, text: Str) -> Bool {
+  match self {
+    :text(allowed, length) => is_text(text.chars.remaining(), allowed, length)
+    :number(length) => is_number(text.chars.remaining(), length)
+    :codes(rows) => rows.meaning_of(text) is not none
+  }
+}
+
 pub type Field { pub readonly name: Text, pub readonly kind: Kind, pub readonly matcher: Matcher }
+  // A field matches the spellings that its kind describes, and no others.
+  claim every text: Text { @matcher.accepts(text) == @kind.has_spelling(text) }
 
 pub fn Field.new(name: Str, take kind: Kind) -> Field {
   spellings = match kind {
@@ -34,6 +46,19 @@ pub fn Field.spell(self, value: Str) -> Text? {
   claim if result is some(spelling) { @matcher.accepts(spelling) }
   claim if result is some(spelling) { @value_of(spelling) == value }
 
+  // A value has only one spelling, and is never refused if it has one.
+  claim every spelling: Text {
+    if @matcher.accepts(spelling) and @value_of(spelling) == value { result == spelling }
+  }
+
+  prove every spelling: Text {
+    if @kind is :number(length) and @matcher.accepts(spelling) {
+      unpad(spelling).bytes.pad_start(length.least, '0') == spelling
+    }
+  } by {
+    if @kind is :number(length) { padding_comes_back(spelling, length) }
+  }
+
   text: Text = match @kind {
     :text(_, _) => value
     :number(length) => try pad(value, length.least)
@@ -43,8 +68,9 @@ pub fn Field.spell(self, value: Str) -> Text? {
   if @matcher.matches(text) { text } else { none }
 }
 
-// Every spelling that the field's matcher accepts has a value.
 pub fn Field.value_of(self, spelling: Str) -> Text? {
+  claim if @matcher.accepts(spelling) { result is not none }
+
   match @kind {
     :text(_, _) => spelling
     :number(_) => unpad(spelling)
