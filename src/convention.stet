@@ -8,6 +8,7 @@ import ./writer
 
 pub type Convention { pub readonly pattern: Pattern }
   claim is_unambiguous(@pattern)
+  claim @pattern.is_well_formed()
 
 // A name, and the given fields that it doesn't carry.
 pub data Written { name: Text, left_out: Fields }
@@ -16,6 +17,8 @@ pub data Written { name: Text, left_out: Fields }
 pub data NoPlaceFor { names: List<Text> }
 
 pub fn Convention.new(take pattern: Pattern) -> Convention {
+  proved require pattern.is_well_formed()
+
   if find_ambiguity(pattern) is some(ambiguity) { fail ambiguity }
   Convention { pattern }
 }

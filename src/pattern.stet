@@ -25,6 +25,47 @@ pub data Pattern { steps: List<Step> }
     if step is :optional(end) { at < end <= steps.size }
   }
 
+// What a template must be like, if a set of fields is to have only one name.
+pub spec fn Pattern.is_well_formed(self) -> Bool {
+  has_distinct_fields(@steps) and is_nested(@steps) and every at, step in @steps {
+    if step is :optional(end) { has_own_field(@steps, at + 1, end) }
+  }
+}
+
+pub spec fn name_at(steps: [Step], at: Int) -> Text? {
+  if steps.get(at) is some(:piece(:field(found))) { found.name } else { none }
+}
+
+pub spec fn has_distinct_fields(steps: [Step]) -> Bool {
+  every later in 0..steps.size {
+    every at in 0..later {
+      name_at(steps, at) is none or name_at(steps, at) != name_at(steps, later)
+    }
+  }
+}
+
+// An optional part that begins inside another also ends inside it.
+pub spec fn is_nested(steps: [Step]) -> Bool {
+  every at, outer in steps {
+    every later, inner in steps {
+      if outer is :optional(end) and inner is :optional(inner_end) and at < later < end {
+        inner_end <= end
+      }
+    }
+  }
+}
+
+// Whether there's a field at `at`, which no optional part from `start` on can skip.
+pub spec fn is_own_field(steps: [Step], start: Size, at: Int) -> Bool {
+  name_at(steps, at) is not none and every before in start..at {
+    if steps[before] is :optional(end) { end <= at }
+  }
+}
+
+pub spec fn has_own_field(steps: [Step], start: Size, end: Size) -> Bool {
+  any at in start..end { is_own_field(steps, start, at) }
+}
+
 pub fn Pattern.field_at(self, at: Size) -> read Field? {
   if at < @steps.size and @steps[at] is :piece(:field(found)) { found } else { none }
 }
@@ -39,8 +80,44 @@ pub fn Pattern.field_names(self) -> List<Text> {
 
 // The names of the fields in a run of steps, apart from those in its optional parts.
 pub fn required_fields(steps: [Step], start: Size, end: Size) -> List<Text> {
+  proved require end <= steps.size
+  proved require every at in start..end {
+    if steps[at] is :optional(after) { at < after }
+  }
+
+  claim every at in start..end {
+    if is_own_field(steps, start, at) { name_at(steps, at) is some(name) and result.has(name) }
+  }
+
+  claim if is_nested(steps) {
+    every name in result {
+      any at in start..end {
+        is_own_field(steps, start, at) and name_at(steps, at) == name
+      }
+    }
+  }
+
   var names = List<Text>(), at = start
   while at < end {
+    invariant start <= at
+    invariant every done in start..min(at, end) {
+      if is_own_field(steps, start, done) { name_at(steps, done) is some(name) and names.has(name) }
+    }
+
+    invariant if is_nested(steps) {
+      every done in start..min(at, end) {
+        if steps[done] is :optional(after) { after <= at }
+      }
+    }
+
+    invariant if is_nested(steps) {
+      every name in names {
+        any done in start..end {
+          is_own_field(steps, start, done) and name_at(steps, done) == name
+        }
+      }
+    }
+
     if steps[at] is :piece(:field(found)) { names.push(found.name) }
     at = if steps[at] is :optional(after) { after } else { at + 1 }
   }

@@ -1,16 +1,30 @@
 // Compiles a template, such as `{reel}_T{take}[_v{version}].mov`, into a pattern's steps.
+part proofs/template
+
 import scan
 import ./field { Field }
-import ./pattern { Fixed, Pattern, Step, required_fields }
+import ./pattern {
+  Fixed, Pattern, Step, has_distinct_fields, has_own_field, is_nested, name_at, required_fields,
+}
 
 pub data BadTemplate { message: Text }
 
 const markup = ascii_set(`{}[]#\`)
 
 pub fn compile(template: Str, declared: Map<Text, Field>) -> Pattern {
+  proved require every name, each in declared { each.name == name }
+  claim if succeeds { result.is_well_formed() }
+
   var input = scan.new(template), steps = List<Step>()
   var open_parts = List<Size>(), used = Set<Text>()
   while not input.is_at_end() {
+    invariant has_distinct_fields(steps)
+    invariant every at in 0..steps.size {
+      if name_at(steps, at) is some(seen) { used.has(seen) }
+    }
+
+    invariant is_partly_closed(steps, open_parts)
+
     if input.eat(`{`) {
       name = input.eat_until('}')
       if not input.eat("}") { fail BadTemplate { message: `a { has no }` } }
@@ -21,8 +35,7 @@ pub fn compile(template: Str, declared: Map<Text, Field>) -> Pattern {
       open_parts.push(steps.size)
       steps.push(:optional(end: 0))  // `close_part` sets the end.
     } else if input.eat("]") {
-      start = open_parts.pop() else fail BadTemplate { message: "a ] has no [" }
-      close_part(edit steps, start)
+      close_part(edit steps, edit open_parts)
     } else {
       steps.push(:piece(:fixed(Fixed(read_fixed_text(edit input)))))
     }
@@ -36,7 +49,14 @@ pub fn compile(template: Str, declared: Map<Text, Field>) -> Pattern {
   Pattern { steps }
 }
 
-fn close_part(edit steps: List<Step>, start: Size) {
+fn close_part(edit steps: List<Step>, edit open_parts: List<Size>) {
+  proved require is_partly_closed(steps, open_parts)
+  claim if succeeds { is_partly_closed(steps, open_parts) }
+  claim steps.size == old steps.size
+  claim every at in 0..steps.size { name_at(steps, at) == name_at(old steps, at) }
+
+  start = open_parts.pop() else fail BadTemplate { message: "a ] has no [" }
+
   // With no field, nothing would tell the writer whether to write the part.
   if required_fields(steps, start + 1, steps.size).is_empty() {
     fail BadTemplate { message: "an optional part needs a field of its own" }
