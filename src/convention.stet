@@ -1,6 +1,7 @@
 // A pattern that has passed the boundary check, with its formatter and its parser.
 import ./boundaries { find_ambiguity, is_unambiguous }
 import ./field { Fields, is_part_of }
+import ./matcher
 import ./pattern { Pattern }
 import ./reader
 import ./tokens { fields_of, name_of }
@@ -34,6 +35,13 @@ pub fn Convention.write(self, fields: Fields) -> Text {
     if @read(result) returns found { found == fields }
   }
 
+  // Writing the fields that were read from a name is never refused, and gives that same name.
+  claim every known: Text {
+    if @read(known) returns found {
+      if found == fields { succeeds and result == known }
+    }
+  }
+
   written = @write_what_fits(fields)
   if not written.left_out.is_empty() { fail NoPlaceFor { names: written.left_out.keys() } }
   written.name
@@ -46,12 +54,38 @@ pub fn Convention.write_what_fits(self, fields: Fields) -> Written {
     if @read(result.name) returns carried { is_divided(fields, carried, result.left_out) }
   }
 
+  claim every known: Text {
+    if @read(known) returns found {
+      if found == fields {
+        succeeds and result.name == known and result.left_out.is_empty()
+      }
+    }
+  }
+
+  prove every known: Text {
+    if @read(known) returns found {
+      if found == fields {
+        writer.spell_out(@pattern, 0, reader.split(@pattern, known), fields)
+      }
+    }
+  } by {
+    if @read(known) returns _ {
+      tokens.steps_rise(@pattern, 0, reader.split(@pattern, known))
+    }
+  }
+
   written = writer.write(@pattern, fields)
   carried = fields_of(@pattern, written)
   name = name_of(written)
 
   // The reader finds some reading if there is one, and the pattern allows no other.
   prove identical(reader.split(@pattern, name), written)
+
+  prove every known: Text {
+    if known.chars.remaining() == name.chars.remaining() { known == name }
+  } by {
+    matcher.same_chars_same_text(known, name)
+  }
 
   left_out = fields.filter((key, _) => not carried.has(key))
   Written { name, left_out }

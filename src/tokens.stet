@@ -1,6 +1,6 @@
 // A name that's been cut into its pieces. The writer joins tokens, and the reader finds them.
 import ./field { Fields }
-import ./pattern { Pattern }
+import ./pattern { Pattern, is_own_field, name_at }
 
 pub data Token { step: Size, text: Text }
 
@@ -34,6 +34,23 @@ pub spec fn agree_with(pattern: Pattern, tokens: [Token], fields: Fields) -> Boo
   every token in tokens { token.agrees_with(pattern, fields) }
 }
 
+pub spec fn has_step(tokens: [Token], step: Int) -> Bool {
+  any token in tokens { token.step == step }
+}
+
+// Whether the tokens have each of the fields that the pattern has a place for, from step `at` on.
+pub spec fn include(pattern: Pattern, at: Size, tokens: [Token], fields: Fields) -> Bool {
+  every step in at..pattern.steps.size {
+    if name_at(pattern.steps, step) is some(name) and fields.has(name) { has_step(tokens, step) }
+  }
+}
+
+pub spec fn are_in_order(tokens: [Token]) -> Bool {
+  every later in 0..tokens.size {
+    every at in 0..later { tokens[at].step < tokens[later].step }
+  }
+}
+
 pub fn Token.before(take self, take rest: List<Token>) -> List<Token> {
   claim result.size > 0 and result[0] == old self and result[1..] == old rest
   claim joined(result) == (old @text).chars.remaining() + joined(old rest)
@@ -59,11 +76,52 @@ pub fn fields_of(pattern: Pattern, tokens: [Token]) -> Fields {
     if agree_with(pattern, tokens, given) { field.is_part_of(result, given) }
   }
 
+  // No token's value is dropped or overwritten, and no field comes from anywhere else.
+  claim if pattern.is_well_formed() and are_in_order(tokens) { agree_with(pattern, tokens, result) }
+  claim every name, _ in result {
+    any token in tokens { name_at(pattern.steps, token.step) == name }
+  }
+
   var fields: Fields = Map()
-  for token in tokens {
+  for at, token in tokens {
+    invariant if pattern.is_well_formed() and are_in_order(tokens) {
+      agree_with(pattern, tokens[..at], fields)
+    }
+
     found = pattern.field_at(token.step) else continue
     fields[found.name] = found.value_of(token.text) else panic("a token matches its field")
   }
 
   fields
+}
+
+pub proof fn steps_rise(pattern: Pattern, at: Size, tokens: [Token]) {
+  require follows(pattern, at, tokens)
+  decreases pattern.steps.size - at
+  claim are_in_order(tokens)
+  claim every token in tokens { token.step >= at }
+
+  if at < pattern.steps.size {
+    match pattern.steps[at] {
+      :optional(end) =>
+        steps_rise(pattern, if follows(pattern, at + 1, tokens) { at + 1 } else { end }, tokens)
+      :piece(_) => steps_rise(pattern, at + 1, tokens[1..])
+    }
+  }
+}
+
+pub proof fn own_field_is_there(pattern: Pattern, at: Size, tokens: [Token], own: Size) {
+  require follows(pattern, at, tokens), at <= own, is_own_field(pattern.steps, at, own)
+  decreases pattern.steps.size - at
+  claim has_step(tokens, own)
+
+  if at < own {
+    match pattern.steps[at] {
+      :optional(end) => {
+        next = if follows(pattern, at + 1, tokens) { at + 1 } else { end }
+        own_field_is_there(pattern, next, tokens, own)
+      }
+      :piece(_) => own_field_is_there(pattern, at + 1, tokens[1..], own)
+    }
+  }
 }
