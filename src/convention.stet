@@ -54,6 +54,7 @@ pub fn Convention.write_what_fits(self, fields: Fields) -> Written {
     if @read(result.name) returns carried { is_divided(fields, carried, result.left_out) }
   }
 
+  // Fields that were read from a name all fit, and make that name again.
   claim every known: Text {
     if @read(known) returns found {
       if found == fields {
@@ -62,6 +63,7 @@ pub fn Convention.write_what_fits(self, fields: Fields) -> Written {
     }
   }
 
+  // The reader's tokens are a way to write the fields, and the writer takes any way that there is.
   prove every known: Text {
     if @read(known) returns found {
       if found == fields {

@@ -53,13 +53,7 @@ pub fn Matcher.of_words(words: [Text]) -> Matcher {
   claim every text: Text { result.accepts(text) == words.has(text) }
 
   var matcher = Matcher { states: [State {}] }
-  for at, word in words {
-    invariant matcher.is_tree()
-    invariant every text: Text { matcher.accepts(text) == words[..at].has(text) }
-
-    matcher.add_word(word)
-  }
-
+  for word in words { matcher.add_word(word) }
   matcher
 }
 
@@ -113,6 +107,8 @@ fn Matcher.add_word(edit self, word: Str) {
 
     spec before = self
     state = @next(state, char) else @add_state(state, [CharRange { low: char, high: char }])
+
+    // A new state isn't complete yet, so it adds no word.
     prove @is_tree()
     prove @grew_from(before)
     prove every text: Text { @accepts(text) == before.accepts(text) } by {
@@ -124,10 +120,10 @@ fn Matcher.add_word(edit self, word: Str) {
     spec done += [char]
   }
 
+  // Only this word leads to the state, so completing it adds no other.
   spec unmarked = self
   @states[state].is_complete = true
   prove every text: Text { @accepts(text) == (unmarked.accepts(text) or text == word) } by {
-    same_edges_same_walk(unmarked, self, 0, text.chars.remaining())
     one_way_to_each_state(unmarked, text.chars.remaining(), word.chars.remaining())
     same_chars_same_text(text, word)
   }

@@ -100,21 +100,10 @@ pub fn required_fields(steps: [Step], start: Size, end: Size) -> List<Text> {
   var names = List<Text>(), at = start
   while at < end {
     invariant start <= at
-    invariant every done in start..min(at, end) {
-      if is_own_field(steps, start, done) { name_at(steps, done) is some(name) and names.has(name) }
-    }
 
     invariant if is_nested(steps) {
       every done in start..min(at, end) {
         if steps[done] is :optional(after) { after <= at }
-      }
-    }
-
-    invariant if is_nested(steps) {
-      every name in names {
-        any done in start..end {
-          is_own_field(steps, start, done) and name_at(steps, done) == name
-        }
       }
     }
 

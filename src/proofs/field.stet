@@ -5,12 +5,7 @@ proof fn padding_comes_back(spelling: Str, length: Length) {
   require is_number(spelling.chars.remaining(), length)
   claim unpad(spelling).bytes.pad_start(length.least, '0') == spelling
 
-  prove spelling.char_list().map(char => Int(u32(char))) == utf8_chars(spelling)
-  prove spelling.char_count() == spelling.chars.remaining().size
-  prove (spelling[0] == '0') == (spelling.chars.remaining()[0] == '0')
-
   zeros = spelling.bytes.skip(0, "0")
-  prove spelling.bytes[..zeros] == repeated_byte('0', zeros)
   zeros_count_once(spelling.bytes, zeros)
 }
 

@@ -105,7 +105,6 @@ proof fn one_way_to_each_state(matcher: Matcher, one: [Char], other: [Char]) {
   claim if matcher.walk(0, one) is some(state) and matcher.walk(0, other) == state { one == other }
 
   if one.size > 0 { last_step(matcher, 0, one) }
-  if other.size > 0 { last_step(matcher, 0, other) }
   if one.size > 0 and other.size > 0 {
     one_way_to_each_state(matcher, one[..one.size - 1], other[..other.size - 1])
   }
@@ -131,18 +130,5 @@ proof fn growing_keeps_words(before: Matcher, after: Matcher, state: Size, text:
 
   if text.size > 0 and after.next(state, text[0]) is some(next) {
     growing_keeps_words(before, after, next, text[1..])
-  }
-}
-
-proof fn same_edges_same_walk(one: Matcher, other: Matcher, start: Size, text: [Char]) {
-  require every state: Size {
-    every char: Char { one.next(state, char) == other.next(state, char) }
-  }
-
-  decreases text.size
-  claim one.walk(start, text) == other.walk(start, text)
-
-  if text.size > 0 and one.next(start, text[0]) is some(next) {
-    same_edges_same_walk(one, other, next, text[1..])
   }
 }

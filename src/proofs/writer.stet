@@ -32,11 +32,10 @@ proof fn part_is_there_if_given(
     } by {
       tokens.own_field_is_there(pattern, at + 1, path, own)
     }
-
-    prove gives_part(pattern, at + 1, end, fields)
   } else {
-    // The part has a field of its own. The path begins after it, so it isn't given.
     tokens.steps_rise(pattern, end, path)
+
+    // The part has a field of its own. The path begins after it, so it isn't given.
     prove not gives_part(pattern, at + 1, end, fields)
   }
 }
