@@ -7,6 +7,8 @@
   of encoding an accent, because most drives in a lab do. Reading a name does heed case.
 - **What if a value doesn't fit an optional part of the new name?** The clip is held. Leaving the
   part out would lose a field that the new convention asks for.
+- **Should a plan hold a new name that no file can have?** Today it doesn't. A convention that
+  allows dots or open lengths can make `..`, or a name of more than 255 bytes.
 
 ## Rules that must always hold
 1. Reading a name that the tool wrote gives back exactly the fields that I wrote it from.
@@ -15,12 +17,16 @@
 3. A plan never gives two clips the same name, or gives a clip a name that another one has.
 4. A plan never invents a field: all that a new name says, the old name said.
 5. A plan tells me every field that a new name would lose.
+6. Writing the fields that I read from a name gives that same name, so they have one spelling.
+7. A printed row pairs a clip with its own new name, and says `keep` only if the two are the same.
 
 ## Other rules
 - If several clips would get one name, all of them are held. A name that's listed twice counts as
   two clips, since they may come from different cards.
 - Names that differ only in spaces at their ends clash too.
 - If the new convention requires a field that the old one doesn't have, no plan is printed.
+- A clip that keeps its name can still lose a field, if the new convention has that part of the name
+  as fixed text. Lost fields are listed in the old name's order.
 - Only fields count as lost information. Fixed text doesn't, even if it's the extension.
 - A value is never cut, recased or otherwise changed to fit. `reel=007` is refused, because it would
   read back as `reel=7`. Digits whose zeros matter, such as a date, should be a `text` field.
