@@ -178,6 +178,39 @@ test "a change of case is a rename, and a name that's listed twice is held" with
   })
 }
 
+const bare_title = "name \{title\}\nfield title text 1+ a-z ."
+const titled_reel = "name \{title\}_\{reel\}\nfield title text 1+ a-z .\nfield reel number 1"
+
+test "a plan doesn't rename anything to or from . or .." with scenarios {
+  with_tool(() => {
+    expect run_plan(titled_reel, bare_title, "._1\n.._2\n..._3\n.a_4").stdout == """
+      hold\t._1\t\t"." can't be a file's name
+      hold\t.._2\t\t".." can't be a file's name
+      rename\t..._3\t...\tloses reel=3
+      rename\t.a_4\t.a\tloses reel=4
+
+      """
+
+    // This is what `ls -a` lists.
+    expect run_plan(bare_title, bare_title.replace("name ", "name X"), ".\n..\na").stdout == """
+      hold\t.\t\t"." can't be a file's name
+      hold\t..\t\t".." can't be a file's name
+      rename\ta\tXa\t
+
+      """
+  })
+}
+
+test "neither . nor .. is written or read" with scenarios {
+  name = each(".", "..")
+  with_tool(() => {
+    scenarios.write_file("bare", bare_title)
+    refusal = failure(1, "\"{name}\" can't be a file's name")
+    expect run_command("write bare title={name}") == refusal
+    expect run_command("read bare {name}") == refusal
+  })
+}
+
 // Whether the note gives the model's reason for holding the clip.
 fn is_reason(note: Str, names: [Text], at: Size, outcome: Outcome) -> Bool {
   match outcome {
