@@ -17,6 +17,11 @@ pub data Written { name: Text, left_out: Fields }
 // Fields that a name would have had to leave out.
 pub data NoPlaceFor { names: List<Text> }
 
+// Whether the name means one file in a folder, and not that folder or a way out of it.
+pub spec fn is_file_name(name: Str) -> Bool {
+  name != "" and name != "." and name != ".." and not name.has('/') and not name.has('\0')
+}
+
 pub fn Convention.new(take pattern: Pattern) -> Convention {
   proved require pattern.is_well_formed()
 
@@ -25,10 +30,14 @@ pub fn Convention.new(take pattern: Pattern) -> Convention {
 }
 
 pub fn Convention.read(self, name: Str) -> Fields {
+  claim if succeeds { is_file_name(name) }
+
   fields_of(@pattern, reader.split(@pattern, name))
 }
 
 pub fn Convention.write(self, fields: Fields) -> Text {
+  claim if succeeds { is_file_name(result) }
+
   // Reading a generated name returns exactly the fields that produced it.
   claim if succeeds { @read(result) never fails }
   claim if succeeds {

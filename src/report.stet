@@ -1,5 +1,6 @@
 // Lays a plan out for people and for scripts.
 import printf { replace_control_chars }
+import ./convention { is_file_name }
 import ./converter { Converter }
 import ./field { Fields }
 import ./plan { Obstacle, file_key }
@@ -38,6 +39,11 @@ pub fn rows(converter: Converter, old_names: [Text]) -> List<Row> {
           and (other.action == :hold or file_key(row.new_name) != file_key(other.new_name))
       }
     }
+  }
+
+  // Nor do they move a clip out of its folder, or move a folder.
+  claim every row in result {
+    if row.action != :hold { is_file_name(row.old_name) and is_file_name(row.new_name) }
   }
 
   // A clip that can be converted is only held if another has or would get its new name.
