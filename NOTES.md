@@ -7,8 +7,8 @@
   of encoding an accent, because most drives in a lab do. Reading a name does heed case.
 - **What if a value doesn't fit an optional part of the new name?** The clip is held. Leaving the
   part out would lose a field that the new convention asks for.
-- **Should a plan hold a new name that no file can have?** Today it doesn't. A convention that
-  allows dots or open lengths can make `..`, or a name of more than 255 bytes.
+- **Should a plan hold a new name that's too long for the drive?** Today it doesn't, since some
+  drives allow 255 bytes and others 255 characters. Such a rename fails, and the clip stays as it is.
 
 ## Rules that must always hold
 1. Reading a name that the tool wrote gives back exactly the fields that I wrote it from.
@@ -19,6 +19,7 @@
 5. A plan tells me every field that a new name would lose.
 6. Writing the fields that I read from a name gives that same name, so they have one spelling.
 7. A printed row pairs a clip with its own new name, and says `keep` only if the two are the same.
+8. A rename stays in its folder: `.` and `..` are never read, written or planned as a clip's name.
 
 ## Other rules
 - If several clips would get one name, all of them are held. A name that's listed twice counts as

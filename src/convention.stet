@@ -1,4 +1,5 @@
 // A pattern that has passed the boundary check, with its formatter and its parser.
+import system
 import ./boundaries { find_ambiguity, is_unambiguous }
 import ./field { Fields, is_part_of }
 import ./matcher
@@ -17,9 +18,18 @@ pub data Written { name: Text, left_out: Fields }
 // Fields that a name would have had to leave out.
 pub data NoPlaceFor { names: List<Text> }
 
+// A name that fits the pattern, and that no file can have, such as "..".
+pub data NotAFileName { name: Text }
+
 // Whether the name means one file in a folder, and not that folder or a way out of it.
 pub spec fn is_file_name(name: Str) -> Bool {
   name != "" and name != "." and name != ".." and not name.has('/') and not name.has('\0')
+}
+
+fn check_file_name(name: Str) {
+  claim succeeds == is_file_name(name)
+
+  if system.FileName.of(name) is none { fail NotAFileName { name } }
 }
 
 pub fn Convention.new(take pattern: Pattern) -> Convention {
@@ -32,7 +42,9 @@ pub fn Convention.new(take pattern: Pattern) -> Convention {
 pub fn Convention.read(self, name: Str) -> Fields {
   claim if succeeds { is_file_name(name) }
 
-  fields_of(@pattern, reader.split(@pattern, name))
+  found = reader.split(@pattern, name)
+  check_file_name(name)
+  fields_of(@pattern, found)
 }
 
 pub fn Convention.write(self, fields: Fields) -> Text {
@@ -58,6 +70,7 @@ pub fn Convention.write(self, fields: Fields) -> Text {
 
 // Writes those of the fields that the convention has a place for.
 pub fn Convention.write_what_fits(self, fields: Fields) -> Written {
+  claim if succeeds { is_file_name(result.name) }
   claim if succeeds { @read(result.name) never fails }
   claim if succeeds {
     if @read(result.name) returns carried { is_divided(fields, carried, result.left_out) }
@@ -98,6 +111,7 @@ pub fn Convention.write_what_fits(self, fields: Fields) -> Written {
     matcher.same_chars_same_text(known, name)
   }
 
+  check_file_name(name)
   left_out = fields.filter((key, _) => not carried.has(key))
   Written { name, left_out }
 }

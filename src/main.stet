@@ -2,10 +2,11 @@
 import cli
 import io
 import system
-import ./convention { Convention, NoPlaceFor }
+import ./convention { Convention, NoPlaceFor, NotAFileName }
 import ./converter { Converter }
 import ./description
 import ./field { Fields }
+import ./reader { Mismatch }
 import ./report
 import ./wording
 import ./writer { Unwritable }
@@ -65,6 +66,7 @@ fn write_name(naming: Convention, fields: Fields) {
     fail Failure.refused(match e {
       Unwritable(problem) => wording.unwritable(naming.pattern, problem)
       NoPlaceFor(left) => wording.no_place(naming.pattern, left.names)
+      NotAFileName(problem) => wording.not_a_file_name(problem)
     })
   }
 
@@ -72,7 +74,13 @@ fn write_name(naming: Convention, fields: Fields) {
 }
 
 fn read_name(naming: Convention, name: Str) {
-  fields = naming.read(name) catch e { fail Failure.refused(wording.mismatch(naming.pattern, e)) }
+  fields = naming.read(name) catch e {
+    fail Failure.refused(match e {
+      Mismatch(problem) => wording.mismatch(naming.pattern, problem)
+      NotAFileName(problem) => wording.not_a_file_name(problem)
+    })
+  }
+
   print_lines(fields.map((key, value) => "{key}={value}"))
 }
 

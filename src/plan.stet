@@ -1,6 +1,6 @@
 // Decides which clips of a list can be renamed.
 import unicode
-import ./convention { Written }
+import ./convention { NotAFileName, Written }
 import ./converter { Converter }
 import ./reader { Mismatch }
 import ./writer { Unwritable }
@@ -11,6 +11,7 @@ pub type Decision = rename(Written) | hold(Obstacle)
 pub type Obstacle =
   | unreadable(Mismatch)
   | unwritable(Unwritable)
+  | not_a_file_name(NotAFileName)
   | clash(new_name: Text, rival: Size)  // The clip at `rival` has that name, or would get it too.
 
 // Names with the same key are the same file on a drive that ignores case.
@@ -42,7 +43,8 @@ pub fn decide(converter: Converter, old_names: [Text]) -> List<Decision> {
   claim every at, decision in result {
     match decision {
       :rename(_) => true
-      :hold(:unreadable(_) | :unwritable(_)) => converter.convert(old_names[at]) fails _
+      :hold(:unreadable(_) | :unwritable(_) | :not_a_file_name(_)) =>
+        converter.convert(old_names[at]) fails _
       :hold(:clash(new_name, rival)) => rival != at
         and rival < old_names.size
         and converter.convert(old_names[at]).name == new_name
@@ -95,6 +97,7 @@ fn propose(converter: Converter, old_name: Str) -> Proposal {
     obstacle: Obstacle = match e {
       Mismatch(problem) => :unreadable(problem)
       Unwritable(problem) => :unwritable(problem)
+      NotAFileName(problem) => :not_a_file_name(problem)
     }
 
     return Proposal { decision: :hold(obstacle), old_key, new_key: old_key }

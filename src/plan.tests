@@ -10,6 +10,7 @@ fn planned(target: Str, names: Str) -> Text {
       :rename(new) => new.name
       :hold(:unreadable(_)) => "unreadable"
       :hold(:unwritable(_)) => "unwritable"
+      :hold(:not_a_file_name(_)) => "impossible"
       :hold(:clash(_, rival)) => "clash:{rival}"
     })
 

@@ -95,6 +95,7 @@ fn explain(converter: Converter, old_names: [Text], at: Size, obstacle: Obstacle
   match obstacle {
     :unreadable(problem) => wording.mismatch(converter.source.pattern, problem)
     :unwritable(problem) => wording.unwritable(converter.target.pattern, problem)
+    :not_a_file_name(problem) => wording.not_a_file_name(problem)
     :clash(_, rival) if old_names[rival] == old_names[at] => "it's listed more than once"
     :clash(new_name, rival) => "{new_name} would clash with the clip {old_names[rival]}"
   }

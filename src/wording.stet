@@ -1,4 +1,5 @@
 // Says in a user's words why a name couldn't be read or written.
+import ./convention { NotAFileName }
 import ./field { Field }
 import ./matcher { CharRange, Length }
 import ./pattern { Pattern }
@@ -19,6 +20,10 @@ pub fn unwritable(pattern: Pattern, problem: Unwritable) -> Text {
       "{name}={value} doesn't fit: it must be {allowed_values(wanted)}"
     }
   }
+}
+
+pub fn not_a_file_name(problem: NotAFileName) -> Text {
+  "\"{problem.name}\" can't be a file's name"
 }
 
 pub fn no_place(pattern: Pattern, names: [Text]) -> Text {
