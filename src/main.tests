@@ -148,6 +148,28 @@ test "every field that a clip loses is printed, in the old name's order" with sc
   })
 }
 
+test "a value with a comma can't pass for two" with scenarios {
+  with_tool(() => {
+    noted = """
+      name \{reel\}_\{note\}[_\{take\}]
+      field reel number 1
+      field note text 1+ a-z 0-9 , = space
+      field take number 1
+      """
+    expect run_plan(noted, "name \{reel\}\nfield reel number 1", "1_ok, take=7\n2_ok_7").stdout
+      == """
+        rename\t1_ok, take=7\t1\tloses note="ok, take=7"
+        rename\t2_ok_7\t2\tloses note=ok, take=7
+
+        """
+
+    scenarios.write_file("shots", "name \{shot\}\nfield shot codes\n  W = wide\n  W,H = wide, held")
+    expect run_command("write shots shot=held")
+      == failure(1, `shot=held doesn't fit: it must be one of wide, "wide, held"`)
+    expect run_command("read shots H") == failure(1, `expected shot (one of W, "W,H") at "H"`)
+  })
+}
+
 test "a clip that keeps its name may still lose a field" with scenarios {
   with_tool(() => {
     a_only = "name A\{reel\}_S\{scene\}.mov\nfield reel number 3\nfield scene number 1+"
