@@ -4,13 +4,21 @@
 // Numbers stay as text, so they can be any length.
 part proofs/field
 
+import json
 import ./code_table { CodeTable }
 import ./matcher { CharRange, Length, Matcher, is_number, is_text }
 
 // The values of a clip's fields, by the fields' names.
 pub type Fields = Map<Text, Text>
 
-pub fn listed(fields: Fields) -> Text { fields.map((name, value) => "{name}={value}").join(", ") }
+pub fn listed(fields: Fields) -> Text {
+  fields.map((name, value) => "{name}={as_list_item(value)}").join(", ")
+}
+
+// Quotes a value if a list with commas wouldn't otherwise show where it ends.
+pub fn as_list_item(value: Str) -> Text {
+  if value.has(',') or value.has('"') { json.quote(value) } else { value }
+}
 
 // Whether each field of `part` is in `whole`, with the same value.
 pub spec fn is_part_of(part: Fields, whole: Fields) -> Bool {

@@ -2,7 +2,7 @@
 import printf { replace_control_chars }
 import ./convention { is_file_name }
 import ./converter { Converter }
-import ./field { Fields }
+import ./field { Fields, as_list_item }
 import ./plan { Obstacle, file_key }
 import ./wording
 
@@ -85,7 +85,8 @@ fn loss_note(lost: Fields) -> Text {
     == if lost.is_empty() {
       ""
     } else {
-      "loses " + lost.entry_list().map(each => "{each.key}={each.value}".bytes).join(", ")
+      "loses "
+        + lost.entry_list().map(each => "{each.key}={as_list_item(each.value)}".bytes).join(", ")
     }
 
   if lost.is_empty() { "" } else { "loses {field.listed(lost)}" }

@@ -47,7 +47,7 @@ fn allowed_spellings(wanted: Field) -> Text {
   match wanted.kind {
     :text(allowed, length) => "{count(length, "character")} of {allowed.map(range).join(" ")}"
     :number(length) => count(length, "digit")
-    :codes(rows) => "one of {rows.codes().join(", ")}"
+    :codes(rows) => one_of(rows.codes())
   }
 }
 
@@ -58,8 +58,12 @@ fn allowed_values(wanted: Field) -> Text {
       limit = if length.most is some(most) { " up to {"9".repeat(most)}" } else { "" }
       "an unpadded number{limit}"
     }
-    :codes(rows) => "one of {rows.meanings().join(", ")}"
+    :codes(rows) => one_of(rows.meanings())
   }
+}
+
+fn one_of(choices: [Text]) -> Text {
+  "one of {choices.map(choice => field.as_list_item(choice)).join(", ")}"
 }
 
 fn count(length: Length, noun: Str) -> Text {
