@@ -304,6 +304,14 @@ test "a list may have a byte-order mark, CR LF and empty lines" with scenarios {
   })
 }
 
+test "a byte-order mark where two lists were joined doesn't hide a clip" with scenarios {
+  with_tool(() => {
+    joined = "\u{feff}A007_S12T03.mov\r\n" + "\u{feff}HL-012-3A.mov\r\n"
+    expect run_command("plan camera editorial", input: joined).stdout.lines()[0]
+      == "hold\tA007_S12T03.mov\t\tHL-012-3A.mov would clash with the clip \u{feff}HL-012-3A.mov"
+  })
+}
+
 test "a listed name can't add a column to the plan" with scenarios {
   with_tool(() => {
     expect run_command("plan slate slate", input: "001\tx").stdout
