@@ -39,6 +39,22 @@ test "names clash if they differ only in spaces at their ends" {
   expect planned(only_a, each("x_p,x ", "x_p, x", "x_p,  x  ", "x _p,x")) == "clash:1 unreadable"
 }
 
+// The byte-order mark, joiners, direction marks, a soft hyphen, a variation selector and a tag.
+const invisible: List<Char> = [
+  '\u{feff}', '\u{200b}', '\u{200c}', '\u{200d}', '\u{2060}', '\u{200e}', '\u{202a}', '\u{206f}',
+  '\u{ad}', '\u{fe0f}', '\u{e0001}',
+]
+
+test "nothing invisible in a listed name lets another clip take it" (marks: List<(u8, u8)>) {
+  var taken = each("xy", "XY", " xy ", "e\u{301}y").char_list()
+  wanted = if taken[0] == 'e' { "éy" } else { "xy" }
+  for (at, mark) in marks {
+    taken.insert(Int(at) % (taken.size + 1), invisible[Int(mark) % invisible.size])
+  }
+
+  expect planned(only_a, "{wanted}_p,{Text.from_chars(taken)},z_p") == "clash:1 unreadable z"
+}
+
 test "an accent, or a space inside a name, tells names apart" {
   expect planned(only_a, "e_p,é_p") == "e é"
   expect planned(swapped, "x_p, x_p,  x_p") == "p_x p_ x p_  x"
