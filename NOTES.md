@@ -24,7 +24,8 @@
 ## Other rules
 - If several clips would get one name, all of them are held. A name that's listed twice counts as
   two clips, since they may come from different cards.
-- Names that differ only in spaces at their ends clash too.
+- Names that differ only in spaces at their ends, or in invisible characters such as a byte-order
+  mark, clash too.
 - If the new convention requires a field that the old one doesn't have, no plan is printed.
 - A clip that keeps its name can still lose a field, if the new convention has that part of the name
   as fixed text. Lost fields are listed in the old name's order.

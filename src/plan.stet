@@ -14,8 +14,12 @@ pub type Obstacle =
   | not_a_file_name(NotAFileName)
   | clash(new_name: Text, rival: Size)  // The clip at `rival` has that name, or would get it too.
 
-// Names with the same key are the same file on a drive that ignores case.
-pub fn file_key(name: Str) -> Text { unicode.name_key(name) }
+// Names with the same key may be the same file, since a drive may ignore case. Invisible characters
+// don't count either, as one may have come from the list, like a byte-order mark where two meet.
+pub fn file_key(name: Str) -> Text {
+  visible = name.chars.filter(char => not unicode.is_default_ignorable(char))
+  unicode.name_key(Text.from_chars(visible))
+}
 
 // Returns a decision for each clip. A name that any other clip has now is never given out, even if
 // that clip is renamed too, so the renames are safe in any order.
