@@ -5,7 +5,7 @@ import ./field { Fields, is_part_of }
 import ./matcher
 import ./pattern { Pattern }
 import ./reader
-import ./tokens { fields_of, name_of }
+import ./tokens { Token, fields_of, follows, joined, name_of }
 import ./writer
 
 pub type Convention { pub readonly pattern: Pattern }
@@ -41,6 +41,15 @@ pub fn Convention.new(take pattern: Pattern) -> Convention {
 
 pub fn Convention.read(self, name: Str) -> Fields {
   claim if succeeds { is_file_name(name) }
+
+  // A file's name that fits the pattern is never refused.
+  claim every path: List<Token> {
+    if is_file_name(name)
+        and follows(@pattern, 0, path)
+        and joined(path) == name.chars.remaining() {
+      succeeds
+    }
+  }
 
   found = reader.split(@pattern, name)
   check_file_name(name)

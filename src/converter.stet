@@ -8,6 +8,10 @@ pub type Converter { pub readonly source: Convention, pub readonly target: Conve
 pub data NoSourceFor { names: List<Text> }
 
 pub fn Converter.new(take source: Convention, take target: Convention) -> Converter {
+  claim if succeeds {
+    identical(result.source, old source) and identical(result.target, old target)
+  }
+
   known = Set.of(source.pattern.field_names())
   needed = required_fields(target.pattern.steps, 0, target.pattern.steps.size)
   unknown = needed.filter(name => not known.has(name))
@@ -24,6 +28,22 @@ pub fn Converter.convert(self, old_name: Str) -> Written {
   claim if succeeds {
     if @target.read(result.name) returns carried {
       is_divided(@source.read(old_name), carried, result.left_out)
+    }
+  }
+
+  // It only fails if the old name can't be read, or its fields can't be written.
+  claim if @source.read(old_name) returns found {
+    if @target.write_what_fits(found) returns _ { succeeds }
+  }
+
+  // If there's a new name that says all that the old one did, the clip gets it and loses nothing.
+  claim every new_name: Text {
+    if @source.read(old_name) returns found {
+      if @target.read(new_name) returns same {
+        if same == found {
+          succeeds and result.name == new_name and result.left_out.is_empty()
+        }
+      }
     }
   }
 
