@@ -79,11 +79,29 @@ pub fn Field.spell(self, value: Str) -> Text? {
 pub fn Field.value_of(self, spelling: Str) -> Text? {
   claim if @matcher.accepts(spelling) { result is not none }
 
+  // The value is what the spelling says, and is never made up.
+  claim if @matcher.accepts(spelling) and result is some(value) {
+    match @kind {
+      :text(_, _) => value == spelling
+      :number(_) => is_unpadded(value, spelling)
+      :codes(rows) => rows.meaning_of(spelling) == value
+    }
+  }
+
   match @kind {
     :text(_, _) => spelling
     :number(_) => unpad(spelling)
     :codes(rows) => rows.meaning_of(spelling)
   }
+}
+
+// Whether the number is the spelling without its padding, as 7 is for 007, and 0 is for 000.
+spec fn is_unpadded(number: Str, spelling: Str) -> Bool {
+  zeros = spelling.size - number.size
+  zeros >= 0
+    and spelling.bytes[zeros..] == number.bytes
+    and (every at in 0..zeros { spelling[at] == '0' })
+    and (number == "0" or (number.size > 0 and number[0] != '0'))
 }
 
 // Refuses a value such as "07", which would read back as "7".
