@@ -34,6 +34,7 @@ fn check_file_name(name: Str) {
 
 pub fn Convention.new(take pattern: Pattern) -> Convention {
   proved require pattern.is_well_formed()
+  claim if succeeds { identical(result.pattern, old pattern) }
 
   if find_ambiguity(pattern) is some(ambiguity) { fail ambiguity }
   Convention { pattern }

@@ -40,6 +40,8 @@ pub type Field { pub readonly name: Text, pub readonly kind: Kind, pub readonly 
   claim every text: Text { @matcher.accepts(text) == @kind.has_spelling(text) }
 
 pub fn Field.new(name: Str, take kind: Kind) -> Field {
+  claim result.name == name and identical(result.kind, old kind)
+
   spellings = match kind {
     :text(allowed, length) => Matcher.of_text(allowed, length)
     :number(length) => Matcher.of_number(length)

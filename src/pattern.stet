@@ -6,7 +6,11 @@ import ./matcher { Matcher }
 pub type Fixed { pub readonly text: Text, pub readonly matcher: Matcher }
   claim every other: Text { @matcher.accepts(other) == (other == @text) }
 
-pub fn Fixed.new(text: Str) -> Fixed { Fixed { text, matcher: Matcher.of_words([text]) } }
+pub fn Fixed.new(text: Str) -> Fixed {
+  claim result.text == text
+
+  Fixed { text, matcher: Matcher.of_words([text]) }
+}
 
 pub type Piece = fixed(Fixed) | field(Field)
 
