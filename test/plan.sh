@@ -20,6 +20,10 @@ awk 'BEGIN { for (n = 0; n < 200000; n++) printf "R%03dC%03d.mov\n", n / 1000, n
 cut -f3 there | "$PROGRAM" plan new.clips old.clips > back
 cut -f3 back | cmp - clips
 
+# A plan that's cut short by a closed pipe doesn't exit as if it were whole.
+{ "$PROGRAM" plan old.clips new.clips clips || echo $? > code; } | head -n 1 > /dev/null
+[ "$(cat code)" = 141 ]
+
 # A plan that can't be saved is an error of its own, even if it also holds a clip.
 if [ -e /dev/full ]; then
   code=0
