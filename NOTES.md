@@ -8,7 +8,13 @@
 - **What if a value doesn't fit an optional part of the new name?** The clip is held. Leaving the
   part out would lose a field that the new convention asks for.
 - **Should a plan hold a new name that's too long for the drive?** Today it doesn't, since some
-  drives allow 255 bytes and others 255 characters. Such a rename fails, and the clip stays as it is.
+  drives allow 255 bytes and others 255 characters. Such a rename fails, and does no damage.
+- **Should names follow Windows' rules too?** They don't. A convention may allow `:` or `\`, and a
+  plan may give out both `a` and `a.`, which Windows takes for one name.
+- **Is a change of extension worth a note?** Fixed text isn't information, so a plan from `.mxf` to
+  `.mov` renames every clip and reports no loss. An extension that's a field is carried or reported.
+- **Should a plan hold a clip whose name already fits both conventions?** It's taken for an old
+  name. So from `{scene}_{take}` to `{take}_{scene}`, a second plan would swap the two back.
 
 ## Rules that must always hold
 1. Reading a name that the tool wrote gives back exactly the fields that I wrote it from.
@@ -29,13 +35,12 @@
 - If the new convention requires a field that the old one doesn't have, no plan is printed.
 - A clip that keeps its name can still lose a field, if the new convention has that part of the name
   as fixed text. Lost fields are listed in the old name's order.
-- Only fields count as lost information. Fixed text doesn't, even if it's the extension.
 - A value is never cut, recased or otherwise changed to fit. `reel=007` is refused, because it would
   read back as `reel=7`. Digits whose zeros matter, such as a date, should be a `text` field.
 - A list is UTF-8. Its empty lines are skipped, and the others are taken as they are.
 - Each declared field is in the name exactly once. The name, and each optional part, needs a field
   of its own.
 - In a code table, each code has one meaning and each meaning one code. Neither can contain `#`, and
-  a code can't contain `=`.
+  a code can't contain `=`. A row that begins with `#` is a comment.
 - A name is one file's name, so a convention can't allow `/` or control characters in it, or state a
   length above 255. A tab in a description counts as a space.
