@@ -233,6 +233,38 @@ test "neither . nor .. is written or read" with scenarios {
   })
 }
 
+const any_title = "name \{title\}\nfield title text 1+ a-z A-Z . space"
+
+test "two clips aren't given names that differ only in a final dot" with scenarios {
+  with_tool(() => {
+    versioned = any_title.replace(`{title}`, `{title}_v{version}`) + "\nfield version number 1"
+    list = "pickup_v1\npickup._v2\n.pickup_v3\npick.up_v4\nwild._v5\n"
+    printed = run_plan(versioned, any_title, list)
+    expect printed.stdout == """
+      hold\tpickup_v1\t\tpickup would clash with the clip pickup._v2
+      hold\tpickup._v2\t\tpickup. would clash with the clip pickup_v1
+      rename\t.pickup_v3\t.pickup\tloses version=3
+      rename\tpick.up_v4\tpick.up\tloses version=4
+      rename\twild._v5\twild.\tloses version=5
+
+      """
+    expect printed.exit_code == 1
+  })
+}
+
+test "listed names clash if they differ in case and in final dots and spaces" with scenarios {
+  with_tool(() => {
+    printed = run_plan(any_title, any_title, "slate\nSLATE. .\nwild.\n")
+    expect printed.stdout == """
+      hold\tslate\t\tslate would clash with the clip SLATE. .
+      hold\tSLATE. .\t\tSLATE. . would clash with the clip slate
+      keep\twild.\twild.\t
+
+      """
+    expect printed.exit_code == 1
+  })
+}
+
 // Whether the note gives the model's reason for holding the clip.
 fn is_reason(note: Str, names: [Text], at: Size, outcome: Outcome) -> Bool {
   match outcome {
