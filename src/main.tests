@@ -272,6 +272,7 @@ fn is_reason(note: Str, names: [Text], at: Size, outcome: Outcome) -> Bool {
     :unreadable => note.starts_with("expected ")
     :unwritable(:missing(name)) => note == "{name} is missing"
     :unwritable(:does_not_fit(name, value)) => note.starts_with("{name}={value} doesn't fit: ")
+    :not_a_file_name(name) => note == "\"{name}\" can't be a file's name"
     :clash(new_name, rivals) => rivals.any(rival => if names[rival] == names[at] {
       note == "it's listed more than once"
     } else {
@@ -283,11 +284,15 @@ fn is_reason(note: Str, names: [Text], at: Size, outcome: Outcome) -> Bool {
 fn expect_models_plan(from: Design, to: Design, picks: [Pick]) {
   names = model.folder(from, to, picks)
   printed = run_plan(from.source(), to.source(), names.join("\n"))
+  expect_plan(printed, names, model.outcomes(from, to, names))
+}
+
+fn expect_plan(printed: CommandResult, names: [Text], outcomes: [Outcome]) {
   lines = printed.stdout.lines()
   expect lines.size == names.size
 
   var renamed = 0, kept = 0, held = 0, losing = 0
-  for at, outcome in model.outcomes(from, to, names) {
+  for at, outcome in outcomes {
     :named(new_name, lost) = outcome else {
       held += 1
       expect lines[at].strip_prefix("hold\t{names[at]}\t\t") is some(note)
@@ -325,6 +330,44 @@ test "a printed plan is the model's, if the new convention just drops some field
   to = Design { ..from, parts: from.parts[..from.parts.size - dropped % from.parts.size] }
   if from.compile() is none or to.compile() is none { return }
   with_tool(() => expect_models_plan(from, to, picks))
+}
+
+// Titles made of these often differ only in ways that a drive ignores.
+table TitlePiece    | text: Str {
+  letter            | "a"
+  capital           | "A"
+  accented_capital  | "É"
+  letter_and_accent | "e\u{301}"
+  dot               | "."
+  space             | " "
+  no_break_space    | "\u{a0}"
+  invisible         | "\u{200b}"
+}
+
+// A plan drops the take, so a clip without one keeps its name.
+data TitledClip { pieces: List<TitlePiece>, has_take: Bool } where 1 <= pieces.size <= 4
+
+fn TitledClip.title(self) -> Text { @pieces.map(piece => piece.text).join("") }
+
+fn TitledClip.name(self) -> Text {
+  if @has_take { "{@title()}_1" } else { @title() }
+}
+
+fn TitledClip.outcome_alone(self) -> Outcome {
+  title = @title()
+  if title is "." | ".." { return :not_a_file_name(title) }
+  :named(title, if @has_take { Map.of_pairs([("take", "1")]) } else { Map() })
+}
+
+test "a plan holds just the clips that a drive would have trouble with" (clips: List<TitledClip>)
+    with scenarios {
+  title_field = "\nfield title text 1+ a A É e \u{301} . space \u{a0} \u{200b}"
+  from = `name {title}[_{take}]` + title_field + "\nfield take number 1"
+  names = clips.map(clip => clip.name())
+  with_tool(() => {
+    printed = run_plan(from, `name {title}` + title_field, names.join("\n"))
+    expect_plan(printed, names, model.in_one_folder(names, clips.map(clip => clip.outcome_alone())))
+  })
 }
 
 test "a list may have a byte-order mark, CR LF and empty lines" with scenarios {

@@ -10,6 +10,7 @@ import ./writer { Unwritable }
 pub table FixedText | text: Str {
   nothing           | ""
   dash              | "-"
+  dot               | "."
   one               | "1"
   accent            | "é"
 }
@@ -255,15 +256,19 @@ fn Design.adopt(self, clip: Clip) -> Clip {
   adopted
 }
 
-// What a drive makes of a name, for the characters that the kinds use.
+// What a drive makes of a name, for the characters that the tests draw.
 fn on_drive(name: Str) -> Text {
-  name.trim().lower_ascii().replace("É", "é").replace("e\u{301}", "é")
+  var chars = name.replace("\u{200b}", "").char_list()
+  while chars.last() is some('.' | ' ' | '\u{a0}') { _ = chars.pop() }
+  while chars.first() is some(' ' | '\u{a0}') { _ = chars.remove(0) }
+  Text.from_chars(chars).lower_ascii().replace("É", "é").replace("e\u{301}", "é")
 }
 
 pub type Outcome =
   | named(new_name: Text, lost: Map<Text, Text>)
   | unreadable
   | unwritable(Unwritable)
+  | not_a_file_name(Text)
   | clash(new_name: Text, rivals: List<Size>)
 
 fn outcome_alone(from: Design, to: Design, name: Str) -> Outcome {
@@ -273,7 +278,11 @@ fn outcome_alone(from: Design, to: Design, name: Str) -> Outcome {
 }
 
 pub fn outcomes(from: Design, to: Design, names: [Text]) -> List<Outcome> {
-  alone = names.map(name => outcome_alone(from, to, name))
+  in_one_folder(names, names.map(name => outcome_alone(from, to, name)))
+}
+
+// What happens to each clip on a drive, given what the two conventions make of it.
+pub fn in_one_folder(names: [Text], alone: [Outcome]) -> List<Outcome> {
   List.filled_by(names.size, at => {
     :named(wanted, _) = alone[at] else return alone[at]
     var rivals = List<Size>()
@@ -324,6 +333,7 @@ test "a plan renames every clip that can be, and no other" (
       :named(name, left_out) => expect decision == :rename(convention.Written { name, left_out })
       :unreadable => expect decision is :hold(:unreadable(_))
       :unwritable(problem) => expect decision == :hold(:unwritable(problem))
+      :not_a_file_name(_) => expect decision is :hold(:not_a_file_name(_))
       :clash(new_name, rivals) =>
         expect rivals.any(rival => decision == :hold(:clash(new_name, rival)))
     }

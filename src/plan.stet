@@ -21,6 +21,19 @@ pub fn file_key(name: Str) -> Text {
   unicode.name_key(Text.from_chars(visible))
 }
 
+// The claims about clashes compare keys, so by this they also cover names like `a` and `a. .`.
+pub proof fn final_dots_and_spaces_are_ignored(one: Str, other: Str, stem: [Char]) {
+  require has_stem(one.char_list(), stem), has_stem(other.char_list(), stem)
+  claim file_key(one) == file_key(other)
+}
+
+// Whether the name is the stem, followed by any number of dots and spaces.
+spec fn has_stem(name: [Char], stem: [Char]) -> Bool {
+  stem.size <= name.size
+    and name[..stem.size] == stem
+    and every at in stem.size..name.size { name[at] is '.' | ' ' }
+}
+
 // Returns a decision for each clip. A name that any other clip has now is never given out, even if
 // that clip is renamed too, so the renames are safe in any order.
 pub fn decide(converter: Converter, old_names: [Text]) -> List<Decision> {

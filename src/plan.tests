@@ -39,6 +39,17 @@ test "names clash if they differ only in spaces at their ends" {
   expect planned(only_a, each("x_p,x ", "x_p, x", "x_p,  x  ", "x _p,x")) == "clash:1 unreadable"
 }
 
+test "final dots and spaces don't free a listed name, even among all else that's ignored" {
+  taken =
+    each("é.", "é...", "é. .", "É .", " e\u{301}. ", "é.\u{feff}.\u{200b}", "é\u{a0}.\u{3000}")
+  expect planned(only_a, "é_p,{taken}") == "clash:1 unreadable"
+}
+
+test "a dot anywhere else tells names apart" {
+  expect planned(only_a, "xy_p,{each(".xy", ". xy", "x.y", "xy.z", "xy.\u{301}")}")
+    == "xy unreadable"
+}
+
 // The byte-order mark, joiners, direction marks, a soft hyphen, a variation selector and a tag.
 const invisible: List<Char> = [
   '\u{feff}', '\u{200b}', '\u{200c}', '\u{200d}', '\u{2060}', '\u{200e}', '\u{202a}', '\u{206f}',
