@@ -9,8 +9,7 @@
   part out would lose a field that the new convention asks for.
 - **Should a plan hold a new name that's too long for the drive?** Today it doesn't, since some
   drives allow 255 bytes and others 255 characters. Such a rename fails, and does no damage.
-- **Should names follow Windows' rules too?** They don't. A convention may allow `:` or `\`, and a
-  plan may give out both `a` and `a.`, which Windows takes for one name.
+- **Should names follow Windows' rules too?** They don't. A convention may allow `:` or `\`.
 - **Is a change of extension worth a note?** Fixed text isn't information, so a plan from `.mxf` to
   `.mov` renames every clip and reports no loss. An extension that's a field is carried or reported.
 - **Should a plan hold a clip whose name already fits both conventions?** It's taken for an old
@@ -20,7 +19,8 @@
 1. Reading a name that the tool wrote gives back exactly the fields that I wrote it from.
 2. A convention is refused if some name could be read in two ways, so that a field's end can't be
    determined.
-3. A plan never gives two clips the same name, or gives a clip a name that another one has.
+3. A plan never gives two clips the same name, or gives a clip a name that another one has. Names
+   that differ only in dots and spaces at their end count as the same.
 4. A plan never invents a field: all that a new name says, the old name said.
 5. A plan tells me every field that a new name would lose.
 6. Writing the fields that I read from a name gives that same name, so they have one spelling.
@@ -31,7 +31,9 @@
 - If several clips would get one name, all of them are held. A name that's listed twice counts as
   two clips, since they may come from different cards.
 - Names that differ only in spaces at their ends, or in invisible characters such as a byte-order
-  mark, clash too.
+  mark, clash too. All that a clash ignores combines, so any kind of space, or an invisible
+  character, may be among the final dots. A dot anywhere else tells names apart.
+- Names of nothing but dots and spaces all clash, with each other and with a listed `.` or `..`.
 - If the new convention requires a field that the old one doesn't have, no plan is printed.
 - A clip that keeps its name can still lose a field, if the new convention has that part of the name
   as fixed text. Lost fields are listed in the old name's order.

@@ -333,7 +333,7 @@ test "a plan renames every clip that can be, and no other" (
       :named(name, left_out) => expect decision == :rename(convention.Written { name, left_out })
       :unreadable => expect decision is :hold(:unreadable(_))
       :unwritable(problem) => expect decision == :hold(:unwritable(problem))
-      :not_a_file_name(_) => expect decision is :hold(:not_a_file_name(_))
+      :not_a_file_name(_) => panic("no design has a name that's all dots")
       :clash(new_name, rivals) =>
         expect rivals.any(rival => decision == :hold(:clash(new_name, rival)))
     }
