@@ -265,6 +265,54 @@ test "listed names clash if they differ in case and in final dots and spaces" wi
   })
 }
 
+const letters = "name \{a\}\nfield a text 1+ a-z A-Z é"
+const prefixed = "name PREFIX_\{a\}.mov\nfield a text 1+ a-z A-Z é"
+
+test "a clip is held if its new name has more than 255 bytes" with scenarios {
+  names = ["a".repeat(250), "b".repeat(244), "c".repeat(245), "é".repeat(122), "é".repeat(123)]
+  with_tool(() => {
+    printed = run_plan(letters, prefixed, names.join("\n"))
+    expect printed.stdout == """
+      hold\t{names[0]}\t\tthe new name has 261 bytes, and 255 is the most
+      rename\t{names[1]}\tPREFIX_{names[1]}.mov\t
+      hold\t{names[2]}\t\tthe new name has 256 bytes, and 255 is the most
+      rename\t{names[3]}\tPREFIX_{names[3]}.mov\t
+      hold\t{names[4]}\t\tthe new name has 257 bytes, and 255 is the most
+
+      """
+    expect printed.exit_code == 1
+  })
+}
+
+test "a new name that clashes and is too long has the clash's note" with scenarios {
+  lower = "a".repeat(250)
+  upper = "A".repeat(250)
+  with_tool(() => {
+    printed = run_plan(letters, prefixed, "{lower}\n{upper}\n")
+    expect printed.stdout == """
+      hold\t{lower}\t\tPREFIX_{lower}.mov would clash with the clip {upper}
+      hold\t{upper}\t\tPREFIX_{upper}.mov would clash with the clip {lower}
+
+      """
+    expect printed.exit_code == 1
+  })
+}
+
+test "a long name can be kept, shortened, written and read" with scenarios {
+  long = "é".repeat(130)
+  noted = letters.replace(`{a}`, `{a}[_{note}]`) + "\nfield note text 1+ a-z A-Z é"
+  with_tool(() => {
+    expect run_plan(noted, letters, "{long}\nslate_{long}\n") == CommandResult {
+      stdout: "keep\t{long}\t{long}\t\nrename\tslate_{long}\tslate\tloses note={long}\n",
+      stderr: "1 to rename, 1 to keep, 0 to hold; 1 would lose information\n",
+    }
+
+    scenarios.write_file("letters", letters)
+    expect run_command("write letters a={long}") == CommandResult { stdout: "{long}\n" }
+    expect run_command("read letters {long}") == CommandResult { stdout: "a={long}\n" }
+  })
+}
+
 // Whether the note gives the model's reason for holding the clip.
 fn is_reason(note: Str, names: [Text], at: Size, outcome: Outcome) -> Bool {
   match outcome {
