@@ -298,6 +298,17 @@ test "a new name that clashes and is too long has the clash's note" with scenari
   })
 }
 
+test "a new name that's too long still clashes with one that isn't" with scenarios {
+  dots = ".".repeat(255)
+  with_tool(() => {
+    expect run_plan(titled_reel, bare_title, "a_1\na{dots}_2").stdout == """
+      hold\ta_1\t\ta would clash with the clip a{dots}_2
+      hold\ta{dots}_2\t\ta{dots} would clash with the clip a_1
+
+      """
+  })
+}
+
 test "a long name can be kept, shortened, written and read" with scenarios {
   long = "é".repeat(130)
   noted = letters.replace(`{a}`, `{a}[_{note}]`) + "\nfield note text 1+ a-z A-Z é"
@@ -321,6 +332,7 @@ fn is_reason(note: Str, names: [Text], at: Size, outcome: Outcome) -> Bool {
     :unwritable(:missing(name)) => note == "{name} is missing"
     :unwritable(:does_not_fit(name, value)) => note.starts_with("{name}={value} doesn't fit: ")
     :not_a_file_name(name) => note == "\"{name}\" can't be a file's name"
+    :too_long(byte_count) => note == "the new name has {byte_count} bytes, and 255 is the most"
     :clash(new_name, rivals) => rivals.any(rival => if names[rival] == names[at] {
       note == "it's listed more than once"
     } else {
@@ -380,7 +392,10 @@ test "a printed plan is the model's, if the new convention just drops some field
   with_tool(() => expect_models_plan(from, to, picks))
 }
 
-// Titles made of these often differ only in ways that a drive ignores.
+const long_word = "É".repeat(127)
+const long_ending = ". ".repeat(127)
+
+// Titles made of these often differ only in ways that a drive ignores, or have about 255 bytes.
 table TitlePiece    | text: Str {
   letter            | "a"
   capital           | "A"
@@ -390,6 +405,8 @@ table TitlePiece    | text: Str {
   space             | " "
   no_break_space    | "\u{a0}"
   invisible         | "\u{200b}"
+  long_word         | long_word
+  long_ending       | long_ending
 }
 
 // A plan drops the take, so a clip without one keeps its name.

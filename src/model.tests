@@ -270,6 +270,7 @@ pub type Outcome =
   | unwritable(Unwritable)
   | not_a_file_name(Text)
   | clash(new_name: Text, rivals: List<Size>)
+  | too_long(byte_count: Size)
 
 fn outcome_alone(from: Design, to: Design, name: Str) -> Outcome {
   [fields] = from.readings(name) else return :unreadable
@@ -292,7 +293,8 @@ pub fn in_one_folder(names: [Text], alone: [Outcome]) -> List<Outcome> {
       if other != at and (has_it or wants_it) { rivals.push(other) }
     }
 
-    if rivals.is_empty() { alone[at] } else { :clash(wanted, rivals) }
+    if not rivals.is_empty() { return :clash(wanted, rivals) }
+    if wanted == names[at] or wanted.size <= 255 { alone[at] } else { :too_long(wanted.size) }
   })
 }
 
@@ -333,7 +335,7 @@ test "a plan renames every clip that can be, and no other" (
       :named(name, left_out) => expect decision == :rename(convention.Written { name, left_out })
       :unreadable => expect decision is :hold(:unreadable(_))
       :unwritable(problem) => expect decision == :hold(:unwritable(problem))
-      :not_a_file_name(_) => panic("no design has a name that's all dots")
+      :not_a_file_name(_) | :too_long(_) => panic("no design's name is all dots, or long")
       :clash(new_name, rivals) =>
         expect rivals.any(rival => decision == :hold(:clash(new_name, rival)))
     }

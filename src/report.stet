@@ -46,6 +46,11 @@ pub fn rows(converter: Converter, old_names: [Text]) -> List<Row> {
     if row.action != :hold { is_file_name(row.old_name) and is_file_name(row.new_name) }
   }
 
+  // Nor does a drive refuse one of the renames for its length.
+  claim every row in result {
+    if row.action == :rename { row.new_name.size <= 255 }
+  }
+
   // A clip that can be converted is only held if another has or would get its new name.
   claim every at, row in result {
     if row.action == :hold {
