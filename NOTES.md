@@ -7,8 +7,6 @@
   of encoding an accent, because most drives in a lab do. Reading a name does heed case.
 - **What if a value doesn't fit an optional part of the new name?** The clip is held. Leaving the
   part out would lose a field that the new convention asks for.
-- **Should a plan hold a new name that's too long for the drive?** Today it doesn't, since some
-  drives allow 255 bytes and others 255 characters. Such a rename fails, and does no damage.
 - **Should names follow Windows' rules too?** They don't. A convention may allow `:` or `\`.
 - **Is a change of extension worth a note?** Fixed text isn't information, so a plan from `.mxf` to
   `.mov` renames every clip and reports no loss. An extension that's a field is carried or reported.
@@ -26,6 +24,8 @@
 6. Writing the fields that I read from a name gives that same name, so they have one spelling.
 7. A printed row pairs a clip with its own new name, and says `keep` only if the two are the same.
 8. A rename stays in its folder: `.` and `..` are never read, written or planned as a clip's name.
+9. No `rename` row has a new name of more than 255 bytes.
+10. A clip is held only if it can't be read or written, or its new name clashes or is too long.
 
 ## Other rules
 - If several clips would get one name, all of them are held. A name that's listed twice counts as
@@ -34,6 +34,8 @@
   mark, clash too. All that a clash ignores combines, so any kind of space, or an invisible
   character, may be among the final dots. A dot anywhere else tells names apart.
 - Names of nothing but dots and spaces all clash, with each other and with a listed `.` or `..`.
+- A new name that's too long still clashes with others, and a clip with both faults gets the
+  clash's note.
 - If the new convention requires a field that the old one doesn't have, no plan is printed.
 - A clip that keeps its name can still lose a field, if the new convention has that part of the name
   as fixed text. Lost fields are listed in the old name's order.

@@ -5,6 +5,8 @@ import ./converter { Converter }
 import ./reader { Mismatch }
 import ./writer { Unwritable }
 
+pub const max_name_bytes = 255  // Many drives refuse a longer name.
+
 // A clip that's held keeps its name.
 pub type Decision = rename(Written) | hold(Obstacle)
 
@@ -13,6 +15,7 @@ pub type Obstacle =
   | unwritable(Unwritable)
   | not_a_file_name(NotAFileName)
   | clash(new_name: Text, rival: Size)  // The clip at `rival` has that name, or would get it too.
+  | too_long(byte_count: Size)
 
 // Names with the same key may be the same file, since a drive may ignore case. Invisible characters
 // don't count either, as one may have come from the list, like a byte-order mark where two meet.
@@ -68,7 +71,13 @@ pub fn decide(converter: Converter, old_names: [Text]) -> List<Decision> {
     if decision is :rename(new) { converter.convert(old_names[at]) == new }
   }
 
-  // A clip is only held if it can't be converted, or if another has or would get its new name.
+  // A name of more than 255 bytes may be kept, but is never given out.
+  claim every at, decision in result {
+    if decision is :rename(new) { new.name == old_names[at] or new.name.size <= 255 }
+  }
+
+  // A clip is only held if it can't be converted, if another has or would get its new name, or
+  // failing those, if it would be renamed to something too long.
   claim every at, decision in result {
     match decision {
       :rename(_) => true
@@ -79,6 +88,18 @@ pub fn decide(converter: Converter, old_names: [Text]) -> List<Decision> {
         and converter.convert(old_names[at]).name == new_name
         and (file_key(old_names[rival]) == file_key(new_name)
           or file_key(converter.convert(old_names[rival]).name) == file_key(new_name))
+      :hold(:too_long(byte_count)) => converter.convert(old_names[at]) returns new
+        and new.name != old_names[at]
+        and byte_count == new.name.size
+        and byte_count > 255
+        and every other, name in old_names {
+          if other != at {
+            file_key(name) != file_key(new.name)
+              and if converter.convert(name) returns also {
+                file_key(also.name) != file_key(new.name)
+              }
+          }
+        }
     }
   }
 
@@ -90,20 +111,34 @@ pub fn decide(converter: Converter, old_names: [Text]) -> List<Decision> {
     invariant every done, decision in decisions {
       if decision is :hold(:clash(new_name, rival)) {
         proposals[done].decision is :rename(new) and new.name == new_name and rivals[done] == rival
+      } else if decision is :hold(:too_long(byte_count)) {
+        proposals[done].decision is :rename(new)
+          and is_too_long(old_names[done], new.name)
+          and byte_count == new.name.size
+          and rivals[done] is none
       } else {
         identical(decision, proposals[done].decision)
-          and if decision is :rename(_) { rivals[done] is none }
+          and if decision is :rename(new) {
+            rivals[done] is none and not is_too_long(old_names[done], new.name)
+          }
       }
     }
 
     if proposal.decision is :rename(new) and rivals[at] is some(rival) {
       decisions.push(:hold(:clash(new.name, rival)))
+    } else if proposal.decision is :rename(new) and is_too_long(old_names[at], new.name) {
+      decisions.push(:hold(:too_long(new.name.size)))
     } else {
       decisions.push(proposal.decision)
     }
   }
 
   decisions
+}
+
+// The drive has already taken a name that stays the same, whatever its length.
+fn is_too_long(old_name: Str, new_name: Str) -> Bool {
+  new_name.size > max_name_bytes and new_name != old_name
 }
 
 // What would happen to a clip if it were the only one.
@@ -117,7 +152,7 @@ fn propose(converter: Converter, old_name: Str) -> Proposal {
 
   claim if result.decision is :hold(obstacle) {
     result.new_key == result.old_key
-      and obstacle is not :clash(_, _)
+      and obstacle is :unreadable(_) | :unwritable(_) | :not_a_file_name(_)
       and converter.convert(old_name) fails _
   }
 

@@ -12,6 +12,7 @@ fn planned(target: Str, names: Str) -> Text {
       :hold(:unwritable(_)) => "unwritable"
       :hold(:not_a_file_name(_)) => "impossible"
       :hold(:clash(_, rival)) => "clash:{rival}"
+      :hold(:too_long(byte_count)) => "long:{byte_count}"
     })
 
   outcomes.join(" ")

@@ -51,11 +51,12 @@ pub fn rows(converter: Converter, old_names: [Text]) -> List<Row> {
     if row.action == :rename { row.new_name.size <= 255 }
   }
 
-  // A clip that can be converted is only held if another has or would get its new name.
+  // A clip that can be converted is only held if it would be renamed to something too long, or if
+  // another has or would get its new name.
   claim every at, row in result {
     if row.action == :hold {
       if converter.convert(row.old_name) returns new {
-        any other_at, other in old_names {
+        (new.name.size > 255 and new.name != row.old_name) or any other_at, other in old_names {
           other_at != at
             and (file_key(other) == file_key(new.name)
               or (converter.convert(other) returns also
@@ -104,6 +105,8 @@ fn explain(converter: Converter, old_names: [Text], at: Size, obstacle: Obstacle
     :not_a_file_name(problem) => wording.not_a_file_name(problem)
     :clash(_, rival) if old_names[rival] == old_names[at] => "it's listed more than once"
     :clash(new_name, rival) => "{new_name} would clash with the clip {old_names[rival]}"
+    :too_long(byte_count) =>
+      "the new name has {byte_count} bytes, and {plan.max_name_bytes} is the most"
   }
 }
 
