@@ -8,8 +8,6 @@
 - **What if a value doesn't fit an optional part of the new name?** The clip is held. Leaving the
   part out would lose a field that the new convention asks for.
 - **Should names follow Windows' rules too?** They don't. A convention may allow `:` or `\`.
-- **Is a change of extension worth a note?** Fixed text isn't information, so a plan from `.mxf` to
-  `.mov` renames every clip and reports no loss. An extension that's a field is carried or reported.
 - **Should a plan hold a clip whose name already fits both conventions?** It's taken for an old
   name. So from `{scene}_{take}` to `{take}_{scene}`, a second plan would swap the two back.
 
@@ -39,6 +37,8 @@
 - If the new convention requires a field that the old one doesn't have, no plan is printed.
 - A clip that keeps its name can still lose a field, if the new convention has that part of the name
   as fixed text. Lost fields are listed in the old name's order.
+- Fixed text isn't information, so changing a fixed extension is counted, but isn't a loss. An
+  extension that's a field is also carried or reported like any other field.
 - A value is never cut, recased or otherwise changed to fit. `reel=007` is refused, because it would
   read back as `reel=7`. Digits whose zeros matter, such as a date, should be a `text` field.
 - A list is UTF-8. Its empty lines are skipped, and the others are taken as they are.

@@ -324,6 +324,43 @@ test "a long name can be kept, shortened, written and read" with scenarios {
   })
 }
 
+const scene_and_take = "\nfield scene number 2\nfield take number 2"
+const slated_movie = `name S{scene}T{take}.mov` + scene_and_take
+
+test "the totals count the renames that change a fixed extension" with scenarios {
+  with_tool(() => {
+    from = `name {scene}_{take}.mxf` + scene_and_take
+    expect run_plan(from, slated_movie, "12_03.mxf\n12_04.mxf\nThumbs.db\n") == CommandResult {
+      exit_code: 1,
+      stdout: """
+        rename\t12_03.mxf\tS12T03.mov\t
+        rename\t12_04.mxf\tS12T04.mov\t
+        hold\tThumbs.db\t\texpected scene (2 digits) at "Thumbs.db"
+
+        """,
+      stderr: "2 to rename, 0 to keep, 1 to hold; 0 would lose information; "
+        + "2 would change extension\n",
+    }
+  })
+}
+
+test "gaining an extension counts as a change, and recasing one doesn't" with scenarios {
+  with_tool(() => {
+    from = `name {scene}_{take}[.{ext}]` + scene_and_take + "\nfield ext text 3 a-z A-Z"
+    expect run_plan(from, slated_movie, "12_01.MOV\n12_02.mov\n12_03.wav\n12_04") == CommandResult {
+      stdout: """
+        rename\t12_01.MOV\tS12T01.mov\tloses ext=MOV
+        rename\t12_02.mov\tS12T02.mov\tloses ext=mov
+        rename\t12_03.wav\tS12T03.mov\tloses ext=wav
+        rename\t12_04\tS12T04.mov\t
+
+        """,
+      stderr: "4 to rename, 0 to keep, 0 to hold; 3 would lose information; "
+        + "2 would change extension\n",
+    }
+  })
+}
+
 // Whether the note gives the model's reason for holding the clip.
 fn is_reason(note: Str, names: [Text], at: Size, outcome: Outcome) -> Bool {
   match outcome {
@@ -351,7 +388,7 @@ fn expect_plan(printed: CommandResult, names: [Text], outcomes: [Outcome]) {
   lines = printed.stdout.lines()
   expect lines.size == names.size
 
-  var renamed = 0, kept = 0, held = 0, losing = 0
+  var renamed = 0, kept = 0, held = 0, losing = 0, relabeled = 0
   for at, outcome in outcomes {
     :named(new_name, lost) = outcome else {
       held += 1
@@ -367,10 +404,13 @@ fn expect_plan(printed: CommandResult, names: [Text], outcomes: [Outcome]) {
     expect lines[at] == "{action}\t{names[at]}\t{new_name}\t{note}"
     if action == "keep" { kept += 1 } else { renamed += 1 }
     if not lost.is_empty() { losing += 1 }
+    if model.extension(new_name) != model.extension(names[at]) { relabeled += 1 }
   }
 
-  expect printed.stderr
-    == "{renamed} to rename, {kept} to keep, {held} to hold; {losing} would lose information\n"
+  var totals =
+    "{renamed} to rename, {kept} to keep, {held} to hold; {losing} would lose information"
+  if relabeled > 0 { totals += "; {relabeled} would change extension" }
+  expect printed.stderr == "{totals}\n"
   expect printed.exit_code == u8(held > 0)
 }
 

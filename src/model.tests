@@ -264,6 +264,12 @@ fn on_drive(name: Str) -> Text {
   Text.from_chars(chars).lower_ascii().replace("É", "é").replace("e\u{301}", "é")
 }
 
+// Two of these are equal if the names' extensions differ only in the case of A to Z.
+pub fn extension(name: Str) -> Text {
+  parts = name.split('.').list()
+  if parts.size == 1 { "" } else { parts[parts.size - 1].lower_ascii() }
+}
+
 pub type Outcome =
   | named(new_name: Text, lost: Map<Text, Text>)
   | unreadable

@@ -123,5 +123,14 @@ pub fn summary(all_rows: [Row]) -> Text {
   counts =
     Action.all.map(action => "{all_rows.count(row => row.action == action)} to {action.name}")
   losing = all_rows.count(row => row.action != :hold and not row.note.is_empty())
-  "{counts.join(", ")}; {losing} would lose information"
+  totals = "{counts.join(", ")}; {losing} would lose information"
+  relabeled = all_rows.count(row => row.changes_extension())
+  if relabeled == 0 { totals } else { "{totals}; {relabeled} would change extension" }
 }
+
+fn Row.changes_extension(self) -> Bool {
+  @action == :rename and not extension(@old_name).equals_no_case_ascii(extension(@new_name))
+}
+
+// What follows the last dot, even if the name begins with that dot.
+fn extension(name: Str) -> Str { name.cut_last('.').1 else "" }

@@ -41,3 +41,18 @@ test "a note reads back as just the fields that were lost" (values: List<List<Fr
   for at, fragments in values { lost["f{at}"] = fragments.map(spelled).join("") }
   expect read_losses(loss_note(lost)) == lost
 }
+
+test "an extension is what follows the last dot, and only the case of A to Z is ignored" {
+  (old_name, new_name, is_changed) = each(
+    ("a.mov", "a", true),
+    ("a.mov", "a.mov.", true),
+    ("a.mov", "a.mov ", true),
+    (".mov", "mov", true),
+    ("a.é", "a.É", true),
+    ("a.mov", ".MOV", false),
+    ("a.x.mov", "a.y.mov", false),
+    ("a", "b.", false),
+  )
+
+  expect Row { action: :rename, old_name, new_name, note: "" }.changes_extension() == is_changed
+}
