@@ -1,15 +1,7 @@
 # Notes
 
 ## Open questions
-- **May a clip take a name that another clip is about to give up?** It may not, so a plan is safe
-  in any order, or half carried out. The price is that two clips can't swap names.
-- **Are `A001.mov` and `a001.mov` the same name?** A plan says yes, and likewise for the two ways
-  of encoding an accent, because most drives in a lab do. Reading a name does heed case.
-- **What if a value doesn't fit an optional part of the new name?** The clip is held. Leaving the
-  part out would lose a field that the new convention asks for.
-- **Should names follow Windows' rules too?** They don't. A convention may allow `:` or `\`.
-- **Should a plan hold a clip whose name already fits both conventions?** It's taken for an old
-  name. So from `{scene}_{take}` to `{take}_{scene}`, a second plan would swap the two back.
+None.
 
 ## Rules that must always hold
 1. Reading a name that the tool wrote gives back exactly the fields that I wrote it from.
@@ -28,6 +20,9 @@
 ## Other rules
 - If several clips would get one name, all of them are held. A name that's listed twice counts as
   two clips, since they may come from different cards.
+- A clip may not take a name that another is giving up, so a plan is safe in any order, or half
+  carried out. Two clips can't swap names.
+- Clashes ignore case and how accents are encoded. Reading a name does heed case.
 - Names that differ only in spaces at their ends, or in invisible characters such as a byte-order
   mark, clash too. All that a clash ignores combines, so any kind of space, or an invisible
   character, may be among the final dots. A dot anywhere else tells names apart.
@@ -39,6 +34,7 @@
   as fixed text. Lost fields are listed in the old name's order.
 - Fixed text isn't information, so changing a fixed extension is counted, but isn't a loss. An
   extension that's a field is also carried or reported like any other field.
+- A value that doesn't fit an optional part of the new name holds the clip.
 - A value is never cut, recased or otherwise changed to fit. `reel=007` is refused, because it would
   read back as `reel=7`. Digits whose zeros matter, such as a date, should be a `text` field.
 - A list is UTF-8. Its empty lines are skipped, and the others are taken as they are.
