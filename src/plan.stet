@@ -66,6 +66,15 @@ pub fn decide(converter: Converter, old_names: [Text]) -> List<Decision> {
     }
   }
 
+  // Nor does a clip get the name that a held one would have had.
+  claim every at, decision in result {
+    every other, name in old_names {
+      if decision is :rename(new) and other != at {
+        if converter.convert(name) returns also { file_key(new.name) != file_key(also.name) }
+      }
+    }
+  }
+
   // Each new name, and what it loses, comes from that clip's own old name.
   claim every at, decision in result {
     if decision is :rename(new) { converter.convert(old_names[at]) == new }

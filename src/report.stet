@@ -41,6 +41,15 @@ pub fn rows(converter: Converter, old_names: [Text]) -> List<Row> {
     }
   }
 
+  // Nor do they give out the name that a held clip would have had, even one that's too long.
+  claim every at, row in result {
+    every other_at, other in old_names {
+      if row.action != :hold and other_at != at {
+        if converter.convert(other) returns also { file_key(row.new_name) != file_key(also.name) }
+      }
+    }
+  }
+
   // Nor do they move a clip out of its folder, or move a folder.
   claim every row in result {
     if row.action != :hold { is_file_name(row.old_name) and is_file_name(row.new_name) }
