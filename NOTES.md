@@ -9,13 +9,16 @@ None.
    determined.
 3. A plan never gives two clips the same name, or gives a clip a name that another one has. Names
    that differ only in dots and spaces at their end count as the same.
-4. A plan never invents a field: all that a new name says, the old name said.
-5. A plan tells me every field that a new name would lose.
+4. A plan never invents a field: every value in a new name comes from that clip's old name or its
+   own rows of the log, and contradicts neither.
+5. A plan tells me every field that the old name would lose. With a log, it also lists just the
+   fields of the new name that the old one lacked.
 6. Writing the fields that I read from a name gives that same name, so they have one spelling.
 7. A printed row pairs a clip with its own new name, and says `keep` only if the two are the same.
 8. A rename stays in its folder: `.` and `..` are never read, written or planned as a clip's name.
 9. No `rename` row has a new name of more than 255 bytes.
-10. A clip is held only if it can't be read or written, or its new name clashes or is too long.
+10. A clip is held only if it can't be read or written, if its new name clashes or is too long, or
+    if there's a log and its rows are missing, differ from each other or contradict its name.
 
 ## Other rules
 - If several clips would get one name, all of them are held. A name that's listed twice counts as
@@ -29,7 +32,8 @@ None.
 - Names of nothing but dots and spaces all clash, with each other and with a listed `.` or `..`.
 - A new name that's too long still clashes with others, and a clip with both faults gets the
   clash's note.
-- If the new convention requires a field that the old one doesn't have, no plan is printed.
+- If the new convention requires a field that's neither in the old one nor a column of the log, no
+  plan is printed. A fault in the log is reported ahead of that.
 - A clip that keeps its name can still lose a field, if the new convention has that part of the name
   as fixed text. Lost fields are listed in the old name's order.
 - Fixed text isn't information, so changing a fixed extension is counted, but isn't a loss. An
@@ -37,6 +41,15 @@ None.
 - A value that doesn't fit an optional part of the new name holds the clip.
 - A value is never cut, recased or otherwise changed to fit. `reel=007` is refused, because it would
   read back as `reel=7`. Digits whose zeros matter, such as a date, should be a `text` field.
+- Only a log may pad a number, and only a cell of nothing but digits counts as padded. So `012A`
+  stays `012A`.
+- The spaces that a log's cell loses are plain ones, and not tabs, line breaks or no-break spaces.
+  In a quoted cell they go inside the quotes. Anything outside them isn't CSV.
+- A log's row of empty cells is skipped however many it has, even above the headings.
+- A logged value is only checked against its field if a new name uses it. A row with an empty key,
+  or a key that no name could have, belongs to no clip.
+- A held clip's rows aren't unmatched, but a clip that can't be read has no rows. Repeated rows each
+  count.
 - A list is UTF-8. Its empty lines are skipped, and the others are taken as they are.
 - Each declared field is in the name exactly once. The name, and each optional part, needs a field
   of its own.
