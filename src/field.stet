@@ -97,6 +97,13 @@ pub fn Field.value_of(self, spelling: Str) -> Text? {
   }
 }
 
+// A log's cell holds a value and not a spelling, except that a number may be padded.
+pub fn Field.value_in_cell(self, cell: Str) -> Text {
+  require not cell.is_empty()
+
+  if @kind is :number(_) and cell.bytes.all(byte => byte.is_digit()) { unpad(cell) } else { cell }
+}
+
 // Whether the number is the spelling without its padding, as 7 is for 007, and 0 is for 000.
 spec fn is_unpadded(number: Str, spelling: Str) -> Bool {
   zeros = spelling.size - number.size

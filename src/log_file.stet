@@ -1,0 +1,84 @@
+// Reads a shot log from CSV. The two conventions decide what each column means.
+import csv
+import ./field { Field, Fields }
+import ./pattern { Pattern, required_fields }
+import ./shot_log { LogRow, ShotLog }
+
+pub data BadLog { line: Int?, message: Text }
+
+// A column that isn't ignored.
+data Column { position: Size, field: Field }
+
+pub fn parse(contents: [u8], source: Pattern, target: Pattern) -> ShotLog {
+  var input = csv.reader(as_text(contents), ',')
+  headings = next_row(edit input) else fail BadLog { line: none, message: "there are no headings" }
+  columns = find_columns(headings, input.line, source, target)
+  names = columns.map(column => copy column.field.name)
+  possible_keys = required_fields(source.steps, 0, source.steps.size)
+  key_names = names.filter(name => possible_keys.has(name))
+  if key_names.is_empty() {
+    fail BadLog {
+      line: input.line,
+      message: "there's no key: expected a column for {possible_keys.join(" or ")}",
+    }
+  }
+
+  var rows = List<LogRow>()
+  while next_row(edit input) is some(cells) {
+    if cells.size != headings.size {
+      fail BadLog {
+        line: input.line,
+        message: "expected {headings.size.with_noun("cell", "cells")}, but got {cells.size}",
+      }
+    }
+
+    rows.push(LogRow { line: input.line, fields: fields_in(cells, columns) })
+  }
+
+  ShotLog(key_names, names.filter(name => not possible_keys.has(name)), rows)
+}
+
+fn as_text(contents: [u8]) -> Str {
+  if contents.utf8() is some(text) { return text }
+  index = contents.split('\n').list().find_where(line => line.utf8() is none)
+    else panic("a line break is never inside a character")
+  fail BadLog { line: index + 1, message: "the line isn't UTF-8" }
+}
+
+// Drops the spaces at each cell's ends, and skips any row that's then empty.
+fn next_row(edit input: csv.Reader) -> List<Text>? {
+  loop {
+    has_row = input.next() catch e {
+      fail BadLog { line: input.line, message: "{e.kind.message()}" }
+    }
+
+    if not has_row { return none }
+    cells = input.row.map(cell => copy cell.trim_chars(" "))
+    if cells.any(cell => not cell.is_empty()) { return cells }
+  }
+}
+
+fn find_columns(headings: [Text], line: Int, source: Pattern, target: Pattern) -> List<Column> {
+  var columns = List<Column>()
+  for position, heading in headings {
+    name = heading.lower_ascii()
+    found = (source.field_called(name) else target.field_called(name)) else continue
+    if columns.any(column => column.field.name == name) {
+      fail BadLog { line, message: "there are two columns for {name}" }
+    }
+
+    columns.push(Column { position, field: found })
+  }
+
+  columns
+}
+
+fn fields_in(cells: [Text], columns: [Column]) -> Fields {
+  var fields: Fields = Map()
+  for column in columns {
+    cell = cells[column.position]
+    if not cell.is_empty() { fields[column.field.name] = column.field.value_in_cell(cell) }
+  }
+
+  fields
+}

@@ -1,0 +1,64 @@
+import ./description
+import ./helpers { sample_pattern }
+
+fn sample_log(contents: [u8]) -> ShotLog {
+  parse(contents, sample_pattern(`{camera}{reel}[T{take}]`), sample_pattern(`{scene}{shot}{title}`))
+}
+
+fn listed_rows(log: ShotLog) -> List<Text> {
+  log.rows.map(row => "{row.line}: {field.listed(row.fields)}")
+}
+
+test "a column is a key, holds values or is ignored" {
+  log = sample_log("\u{feff}\"TAKE\",Notes, Reel ,,scene,notes,\r\n1,a,2,b,3,c,d\r\n")
+  expect log.key_names == ["reel"]
+  expect log.value_names == ["take", "scene"]
+  expect listed_rows(log) == ["2: take=1, reel=2, scene=3"]
+}
+
+test "empty rows are skipped, and the others have the line on which they begin" {
+  log = sample_log("\n,\nreel,scene,notes\n1,,\"a\r\nb\"\n , \n\"\",,,,\n,2,\n,,c")
+  expect listed_rows(log) == ["4: reel=1", "8: scene=2", "9: "]
+}
+
+test "a cell loses just the plain spaces at its ends" {
+  log = sample_log("reel,title\n 1 ,\" a, \"\"b\"\" \"\n2,\ta b\u{a0}")
+  expect log.rows.map(row => copy row.fields["title"]) == [`a, "b"`, "\ta b\u{a0}"]
+}
+
+test "only a number's digits lose their padding" {
+  log = sample_log("reel,scene,title,shot\n0070,000,01,02\n012A,0-1,,")
+  expect listed_rows(log) == ["2: reel=70, scene=0, title=01, shot=02", "3: reel=012A, scene=0-1"]
+}
+
+test "if both conventions have a field, the old one says whether it's a number" {
+  source = description.compile(`name {a}[_{b}]` + "\nfield a number 2\nfield b text 2 0-9")
+  target = description.compile(`name {a}_{b}` + "\nfield a text 1+ 0-9\nfield b number 2")
+  expect listed_rows(parse("a,b\n01,02", source.pattern, target.pattern)) == ["2: a=1, b=02"]
+}
+
+test "a log that can't be used is refused, with the bad row's line" {
+  (contents, line, message) = each(
+    ("take,scene\n1,2", 1, "there's no key: expected a column for camera or reel"),
+    ("\nreel,Scene,scene ", 2, "there are two columns for scene"),
+    ("reel,scene,\n1,2,\n\n3,4", 4, "expected 3 cells, but got 2"),
+    ("reel\n\"1\n\",", 2, "expected 1 cell, but got 2"),
+    ("reel,notes\n\"1\n\",\"a\n2,b", 2, "a quote isn't closed"),
+    ("reel,notes\n1, \"a\"", 2, "an unquoted cell contains a quote"),
+    ("reel\r1", 1, "a CR isn't followed by an LF"),
+  )
+
+  expect sample_log(contents) fails BadLog { line, message }
+}
+
+test "a log that's empty or isn't UTF-8 is refused" {
+  expect sample_log(each("", "\u{feff},\r\n")) fails BadLog {
+    line: none,
+    message: "there are no headings",
+  }
+
+  expect sample_log(concat(["reel,notes\n1,é\n2,", [0xe9]])) fails BadLog {
+    line: 3,
+    message: "the line isn't UTF-8",
+  }
+}
