@@ -1,22 +1,35 @@
 // One convention's parser, connected to another's formatter. Fields are matched by their names.
 import ./convention { Convention, Written, is_divided }
+import ./field { Fields }
 import ./pattern { required_fields }
+import ./shot_log { ShotLog }
 
-pub type Converter { pub readonly source: Convention, pub readonly target: Convention }
+pub type Converter {
+  pub readonly source: Convention,
+  pub readonly target: Convention,
+  pub readonly log: ShotLog?,
+}
 
-// Fields that every new name needs, and that no old name has.
+// Fields that every new name needs, and that neither an old name nor the log can have.
 pub data NoSourceFor { names: List<Text> }
 
-pub fn Converter.new(take source: Convention, take target: Convention) -> Converter {
+pub fn Converter.new(
+  take source: Convention,
+  take target: Convention,
+  take log: ShotLog? = none,
+) -> Converter {
   claim if succeeds {
-    identical(result.source, old source) and identical(result.target, old target)
+    identical(result.source, old source)
+      and identical(result.target, old target)
+      and identical(result.log, old log)
   }
 
-  known = Set.of(source.pattern.field_names())
+  var known = Set.of(source.pattern.field_names())
+  if log is some(shots) { known.extend(shots.value_names) }
   needed = required_fields(target.pattern.steps, 0, target.pattern.steps.size)
   unknown = needed.filter(name => not known.has(name))
   if not unknown.is_empty() { fail NoSourceFor { names: unknown } }
-  Converter { source, target }
+  Converter { source, target, log }
 }
 
 pub fn Converter.convert(self, old_name: Str) -> Written {
@@ -25,20 +38,20 @@ pub fn Converter.convert(self, old_name: Str) -> Written {
   }
 
   // The new name says nothing that the old one didn't, and all that it doesn't say is reported.
-  claim if succeeds {
+  claim if succeeds and @log is none {
     if @target.read(result.name) returns carried {
       is_divided(@source.read(old_name), carried, result.left_out)
     }
   }
 
   // It only fails if the old name can't be read, or its fields can't be written.
-  claim if @source.read(old_name) returns found {
+  claim if @log is none and @source.read(old_name) returns found {
     if @target.write_what_fits(found) returns _ { succeeds }
   }
 
   // If there's a new name that says all that the old one did, the clip gets it and loses nothing.
   claim every new_name: Text {
-    if @source.read(old_name) returns found {
+    if @log is none and @source.read(old_name) returns found {
       if @target.read(new_name) returns same {
         if same == found {
           succeeds and result.name == new_name and result.left_out.is_empty()
@@ -47,5 +60,13 @@ pub fn Converter.convert(self, old_name: Str) -> Written {
     }
   }
 
-  @target.write_what_fits(@source.read(old_name))
+  own = @source.read(old_name)
+  log = @log else return @target.write_what_fits(own)
+  written = @target.write_what_fits(together(own, log.fields_for(own)))
+  Written { name: written.name, left_out: own.filter((key, _) => written.left_out.has(key)) }
+}
+
+fn together(take fields: Fields, logged: Fields) -> Fields {
+  for key, value in logged { fields[key] = value }
+  fields
 }

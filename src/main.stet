@@ -6,8 +6,10 @@ import ./convention { Convention, NoPlaceFor, NotAFileName }
 import ./converter { Converter }
 import ./description
 import ./field { Fields }
+import ./log_file
 import ./reader { Mismatch }
 import ./report
+import ./shot_log { ShotLog }
 import ./wording
 import ./writer { Unwritable }
 
@@ -16,9 +18,14 @@ type Command =
   | check(convention: cli.File)  // check that a convention's names can always be read
   | write(convention: cli.File, fields: List<Text>)  // print the name for some FIELD=VALUE pairs
   | read(convention: cli.File, name: Text)  // print the fields of a name
-  | plan(from: cli.File, to: cli.File, list: cli.FileOrDash?)  // propose new names for clips
+  | plan(from: cli.File, to: cli.File, list: cli.FileOrDash?, Plan)  // propose new names for clips
+
+data Plan {
+  log: cli.File?,  // take the fields that old names lack from this CSV shot log
+}
 
 Command is cli.Cli
+Plan is cli.Cli { log as "--log LOG" }
 
 type Failure = refused(Text) | bad_input(Text)
 
@@ -36,11 +43,18 @@ fn print_lines(lines: [Text]) {
   })
 }
 
+fn located(file: cli.File, line: Int?, message: Str) -> Text {
+  if line is some(number) {
+    "{file.text()}:{number}: {message}"
+  } else {
+    "{file.text()}: {message}"
+  }
+}
+
 fn load(file: cli.File) -> Convention {
   source = io.read_text(file.path())
   description.compile(source) catch refusal {
-    place = if refusal.line is some(line) { "{file.text()}:{line}" } else { file.text() }
-    fail Failure.refused("{place}: {refusal.message}")
+    fail Failure.refused(located(file, refusal.line, refusal.message))
   }
 }
 
@@ -84,10 +98,24 @@ fn read_name(naming: Convention, name: Str) {
   print_lines(fields.map((key, value) => "{key}={value}"))
 }
 
-fn connect(source: cli.File, target: cli.File) -> Converter {
-  Converter(load(source), load(target)) catch converter.NoSourceFor(missing) {
-    names = missing.names.join(", ")
-    fail Failure.refused("{target.text()} needs {names}, which {source.text()} doesn't have")
+fn load_log(file: cli.File, source: Convention, target: Convention) -> ShotLog {
+  contents = io.read(file.path())
+  log_file.parse(contents, source.pattern, target.pattern) catch bad {
+    fail Failure.bad_input(located(file, bad.line, bad.message))
+  }
+}
+
+fn connect(from: cli.File, to: cli.File, log: cli.File?) -> Converter {
+  source = load(from)
+  target = load(to)
+  shots = log.map(file => load_log(file, source, target))
+  Converter(source, target, shots) catch converter.NoSourceFor(missing) {
+    lack = match log {
+      some(file) => "neither {from.text()} nor {file.text()} has"
+      none => "{from.text()} doesn't have"
+    }
+
+    fail Failure.refused("{to.text()} needs {missing.names.join(", ")}, which {lack}")
   }
 }
 
@@ -123,7 +151,8 @@ fn run(command: Command) -> u8 {
     :check(file) => check_convention(file)
     :write(file, arguments) => write_name(load(file), parse_fields(arguments))
     :read(file, name) => read_name(load(file), name)
-    :plan(source, target, list) => return print_plan(connect(source, target), read_list(list))
+    :plan(from, to, list, options) =>
+      return print_plan(connect(from, to, options.log), read_list(list))
   }
 
   0

@@ -508,3 +508,151 @@ test "no plan is printed if it can't be made" with scenarios {
     expect run_command("plan slate slate gone") == failure(2, `"gone": no such file or folder`)
   })
 }
+
+// Plans a change between two descriptions, with a log called day.csv.
+fn run_logged_plan(from: Str, to: Str, log: [u8], list: Str) -> CommandResult {
+  scenarios.write_file("from", from)
+  scenarios.write_file("to", to)
+  scenarios.write_file("day.csv", log)
+  run_command("plan from to --log day.csv", input: list)
+}
+
+const numbered_clip = "name C\{clip\}.mxf\nfield clip number 3"
+const slated_clip = `name S{scene}T{take}.mxf` + scene_and_take
+
+test "clips are named from a log as a spreadsheet saves it, and may share a row" with scenarios {
+  from = """
+    name \{camera\}\{reel\}C\{clip\}.\{ext\}
+    field camera text 1 A-Z
+    field reel number 3
+    field clip number 3
+    field ext text 3 a-z
+    """
+  to = """
+    name HL_\{scene\}-\{take\}_\{camera\}[_\{shot\}].\{ext\}
+    field scene number 3
+    field take number 2
+    field camera text 1 A-Z
+    field shot codes
+      CU = close up
+      WH = wide, handheld
+    field ext text 3 a-z
+    """
+  log = [
+    "\u{feff}Camera,Reel,Clip, Take ,Scene,Shot,Notes,,Notes",
+    `A,001,002,3,12,close up,"good, ""print""",,`,
+    `A,1,3, 04 ,012,"wide, handheld",,,`,
+    ",,,,,,,,",
+    "B,1,2,3,12,,,,",
+    "",
+  ]
+
+  with_tool(() => {
+    list = "A001C002.mxf\nA001C002.xml\nA001C003.mxf\nB001C002.mxf\n"
+    printed = run_logged_plan(from, to, log.join("\r\n"), list)
+    expect printed == CommandResult {
+      stdout: "rename\tA001C002.mxf\tHL_012-03_A_CU.mxf\tloses reel=1, clip=2\n"
+        + "rename\tA001C002.xml\tHL_012-03_A_CU.xml\tloses reel=1, clip=2\n"
+        + "rename\tA001C003.mxf\tHL_012-04_A_WH.mxf\tloses reel=1, clip=3\n"
+        + "rename\tB001C002.mxf\tHL_012-03_B.mxf\tloses reel=1, clip=2\n",
+      stderr: "4 to rename, 0 to keep, 0 to hold; 4 would lose information\n",
+    }
+
+    scenarios.write_file("card.txt", list)
+    expect run_command("plan from to card.txt --log day.csv") == printed
+  })
+}
+
+test "a clip is held if its rows are missing, disagree or make no free name" with scenarios {
+  log = """
+    clip,scene,take,notes
+    1,12,1,"two
+    lines"
+
+    2,12,2,
+    2,12,02,again
+    2,12,3,
+    001,12,01,
+    4,12,,
+    5,12A,1,
+    6,14,1,
+    7,14,1,
+    8,15,1,
+    8,15,,
+    9,12,2,
+    """
+  list = List.filled_by(9, at => "C00{at + 1}.mxf\n").join("") + "Thumbs.db\n"
+  with_tool(() => {
+    expect run_logged_plan(numbered_clip, slated_clip, log, list) == CommandResult {
+      exit_code: 1,
+      stdout: """
+        rename\tC001.mxf\tS12T01.mxf\tloses clip=1
+        hold\tC002.mxf\t\tlog lines 5 and 7 disagree
+        hold\tC003.mxf\t\tit isn't in the log
+        hold\tC004.mxf\t\ttake is missing
+        hold\tC005.mxf\t\tscene=12A doesn't fit: it must be an unpadded number up to 99
+        hold\tC006.mxf\t\tS14T01.mxf would clash with the clip C007.mxf
+        hold\tC007.mxf\t\tS14T01.mxf would clash with the clip C006.mxf
+        hold\tC008.mxf\t\tlog lines 13 and 14 disagree
+        rename\tC009.mxf\tS12T02.mxf\tloses clip=9
+        hold\tThumbs.db\t\texpected "C" at "Thumbs.db"
+
+        """,
+      stderr: "2 to rename, 0 to keep, 8 to hold; 2 would lose information\n",
+    }
+  })
+}
+
+test "a log fills in a name's optional fields, and never overrules them" with scenarios {
+  from = `name S{scene}[T{take}][_{unit}].mov` + scene_and_take + "\nfield unit text 1 a-z"
+  log = "scene,unit,take\n10,b,1\n11,,2\n12,,4\n13,,\n14,b,6\n15,,7\n"
+  list = "S10.mov\nS11T02.mov\nS12T03.mov\nS13T05_a.mov\nS14T01_a.mov\nS15.mov\ns15t07.MOV\n"
+  with_tool(() => {
+    expect run_logged_plan(from, slated_movie, log, list) == CommandResult {
+      exit_code: 1,
+      stdout: """
+        rename\tS10.mov\tS10T01.mov\t
+        keep\tS11T02.mov\tS11T02.mov\t
+        hold\tS12T03.mov\t\tthe name has take=3, but the log has take=4
+        rename\tS13T05_a.mov\tS13T05.mov\tloses unit=a
+        hold\tS14T01_a.mov\t\tthe name has unit=a, but the log has unit=b
+        hold\tS15.mov\t\tS15T07.mov would clash with the clip s15t07.MOV
+        hold\ts15t07.MOV\t\texpected "S" at "s15t07.MOV"
+
+        """,
+      stderr: "2 to rename, 1 to keep, 4 to hold; 1 would lose information\n",
+    }
+  })
+}
+
+test "a contradicted value is quoted, and a cell can't add a row or a column" with scenarios {
+  noted = "name \{reel\}[_\{note\}]\nfield reel number 1\nfield note text 1+ a-z ,"
+  log = "reel,note\n1,\"c\"\"d\"\n2,\"x\ny\tz\"\n"
+  with_tool(() => {
+    expect run_logged_plan(noted, noted, log, "1_a,b\n2_a").stdout == """
+      hold\t1_a,b\t\tthe name has note="a,b", but the log has note="c\\"d"
+      hold\t2_a\t\tthe name has note=a, but the log has note=x\u{fffd}y\u{fffd}z
+
+      """
+  })
+}
+
+test "no plan is printed if the log is bad, or lacks a field that's needed" with scenarios {
+  (log, exit_code, message) = each(
+    ("clip,scene,take\n1,12,1\n2,12\n", 2, "day.csv:3: expected 3 cells, but got 2"),
+    (
+      "file,scene,take\nC001.mxf,12,1\n",
+      2,
+      "day.csv:1: there's no key: expected a column for clip",
+    ),
+    ("", 2, "day.csv: there are no headings"),
+    ("clip,scene\n1,12\n", 1, "to needs take, which neither from nor day.csv has"),
+    ("clip,scene\n1,12,3\n", 2, "day.csv:2: expected 2 cells, but got 3"),
+  )
+
+  with_tool(() => {
+    expect run_logged_plan(numbered_clip, slated_clip, log, "C001.mxf\n")
+      == failure(u8(exit_code), message)
+    expect run_command("plan from to --log gone") == failure(2, `"gone": no such file or folder`)
+  })
+}

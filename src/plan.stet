@@ -3,6 +3,7 @@ import unicode
 import ./convention { NotAFileName, Written }
 import ./converter { Converter }
 import ./reader { Mismatch }
+import ./shot_log { Discrepancy }
 import ./writer { Unwritable }
 
 pub const max_name_bytes = 255  // Many drives refuse a longer name.
@@ -12,6 +13,7 @@ pub type Decision = rename(Written) | hold(Obstacle)
 
 pub type Obstacle =
   | unreadable(Mismatch)
+  | discrepancy(Discrepancy)
   | unwritable(Unwritable)
   | not_a_file_name(NotAFileName)
   | clash(new_name: Text, rival: Size)  // The clip at `rival` has that name, or would get it too.
@@ -90,7 +92,7 @@ pub fn decide(converter: Converter, old_names: [Text]) -> List<Decision> {
   claim every at, decision in result {
     match decision {
       :rename(_) => true
-      :hold(:unreadable(_) | :unwritable(_) | :not_a_file_name(_)) =>
+      :hold(:unreadable(_) | :discrepancy(_) | :unwritable(_) | :not_a_file_name(_)) =>
         converter.convert(old_names[at]) fails _
       :hold(:clash(new_name, rival)) => rival != at
         and rival < old_names.size
@@ -161,7 +163,7 @@ fn propose(converter: Converter, old_name: Str) -> Proposal {
 
   claim if result.decision is :hold(obstacle) {
     result.new_key == result.old_key
-      and obstacle is :unreadable(_) | :unwritable(_) | :not_a_file_name(_)
+      and obstacle is :unreadable(_) | :discrepancy(_) | :unwritable(_) | :not_a_file_name(_)
       and converter.convert(old_name) fails _
   }
 
@@ -169,6 +171,7 @@ fn propose(converter: Converter, old_name: Str) -> Proposal {
   new = converter.convert(old_name) catch e {
     obstacle: Obstacle = match e {
       Mismatch(problem) => :unreadable(problem)
+      Discrepancy(problem) => :discrepancy(problem)
       Unwritable(problem) => :unwritable(problem)
       NotAFileName(problem) => :not_a_file_name(problem)
     }

@@ -9,6 +9,7 @@ fn planned(target: Str, names: Str) -> Text {
     .map(decision => match decision {
       :rename(new) => new.name
       :hold(:unreadable(_)) => "unreadable"
+      :hold(:discrepancy(_)) => panic("there's no log")
       :hold(:unwritable(_)) => "unwritable"
       :hold(:not_a_file_name(_)) => "impossible"
       :hold(:clash(_, rival)) => "clash:{rival}"

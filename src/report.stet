@@ -110,6 +110,7 @@ fn loss_note(lost: Fields) -> Text {
 fn explain(converter: Converter, old_names: [Text], at: Size, obstacle: Obstacle) -> Text {
   match obstacle {
     :unreadable(problem) => wording.mismatch(converter.source.pattern, problem)
+    :discrepancy(problem) => wording.discrepancy(problem)
     :unwritable(problem) => wording.unwritable(converter.target.pattern, problem)
     :not_a_file_name(problem) => wording.not_a_file_name(problem)
     :clash(_, rival) if old_names[rival] == old_names[at] => "it's listed more than once"

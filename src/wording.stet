@@ -1,15 +1,25 @@
-// Says in a user's words why a name couldn't be read or written.
+// Says in a user's words why a name couldn't be read, looked up in a log or written.
 import ./convention { NotAFileName }
 import ./field { Field }
 import ./matcher { CharRange, Length }
 import ./pattern { Pattern }
 import ./reader { Mismatch }
+import ./shot_log { Discrepancy }
 import ./writer { Unwritable }
 
 pub fn mismatch(pattern: Pattern, problem: Mismatch) -> Text {
   expected = Set.of(problem.expected.map(step => expectation(pattern, step))).keys().join(" or ")
   place = if problem.rest.is_empty() { "the end" } else { "\"{problem.rest}\"" }
   "expected {expected} at {place}"
+}
+
+pub fn discrepancy(problem: Discrepancy) -> Text {
+  match problem {
+    :no_row => "it isn't in the log"
+    :rows_differ(line, other_line) => "log lines {line} and {other_line} disagree"
+    :contradicts(name, in_name, in_log) => "the name has {name}={field.as_list_item(in_name)}, "
+      + "but the log has {name}={field.as_list_item(in_log)}"
+  }
 }
 
 pub fn unwritable(pattern: Pattern, problem: Unwritable) -> Text {
