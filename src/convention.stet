@@ -12,8 +12,8 @@ pub type Convention { pub readonly pattern: Pattern }
   claim is_unambiguous(@pattern)
   claim @pattern.is_well_formed()
 
-// A name, and the given fields that it doesn't carry.
-pub data Written { name: Text, left_out: Fields }
+// A name, the given fields that it carries, in its own order, and those that it doesn't.
+pub data Written { name: Text, carried: Fields, left_out: Fields }
 
 // Fields that a name would have had to leave out.
 pub data NoPlaceFor { names: List<Text> }
@@ -123,7 +123,7 @@ pub fn Convention.write_what_fits(self, fields: Fields) -> Written {
 
   check_file_name(name)
   left_out = fields.filter((key, _) => not carried.has(key))
-  Written { name, left_out }
+  Written { name, carried, left_out }
 }
 
 // Whether each of the fields is either carried or left out, and nothing else is.

@@ -10,6 +10,9 @@ pub type Converter {
   pub readonly log: ShotLog?,
 }
 
+// A clip's new name, the old name's fields that it lacks, and its own that the old name lacks.
+pub data Converted { name: Text, lost: Fields, gained: Fields }
+
 // Fields that every new name needs, and that neither an old name nor the log can have.
 pub data NoSourceFor { names: List<Text> }
 
@@ -32,7 +35,7 @@ pub fn Converter.new(
   Converter { source, target, log }
 }
 
-pub fn Converter.convert(self, old_name: Str) -> Written {
+pub fn Converter.convert(self, old_name: Str) -> Converted {
   claim if succeeds {
     @source.read(old_name) succeeds and @target.read(result.name) never fails
   }
@@ -40,7 +43,7 @@ pub fn Converter.convert(self, old_name: Str) -> Written {
   // The new name says nothing that the old one didn't, and all that it doesn't say is reported.
   claim if succeeds and @log is none {
     if @target.read(result.name) returns carried {
-      is_divided(@source.read(old_name), carried, result.left_out)
+      is_divided(@source.read(old_name), carried, result.lost)
     }
   }
 
@@ -54,16 +57,24 @@ pub fn Converter.convert(self, old_name: Str) -> Written {
     if @log is none and @source.read(old_name) returns found {
       if @target.read(new_name) returns same {
         if same == found {
-          succeeds and result.name == new_name and result.left_out.is_empty()
+          succeeds and result.name == new_name and result.lost.is_empty()
         }
       }
     }
   }
 
   own = @source.read(old_name)
-  log = @log else return @target.write_what_fits(own)
+  log = @log else {
+    Written { name, left_out, .. } = @target.write_what_fits(own)
+    return Converted { name, lost: left_out, gained: Map() }
+  }
+
   written = @target.write_what_fits(together(own, log.fields_for(own)))
-  Written { name: written.name, left_out: own.filter((key, _) => written.left_out.has(key)) }
+  Converted {
+    name: written.name,
+    lost: own.filter((key, _) => not written.carried.has(key)),
+    gained: written.carried.filter((key, _) => not own.has(key)),
+  }
 }
 
 fn together(take fields: Fields, logged: Fields) -> Fields {

@@ -5,7 +5,7 @@ import ./writer { Unwritable }
 fn converted(source: Str, target: Str, name: Str) -> Text {
   converter = Converter(Convention(sample_pattern(source)), Convention(sample_pattern(target)))
   written = converter.convert(name)
-  "{written.name} ({field.listed(written.left_out)})"
+  "{written.name} ({field.listed(written.lost)})"
 }
 
 test "fields move to their new places, and the rest are reported" {

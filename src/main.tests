@@ -550,11 +550,13 @@ test "clips are named from a log as a spreadsheet saves it, and may share a row"
   with_tool(() => {
     list = "A001C002.mxf\nA001C002.xml\nA001C003.mxf\nB001C002.mxf\n"
     printed = run_logged_plan(from, to, log.join("\r\n"), list)
+    close = "scene=12, take=3, shot=close up"
+    wide = `scene=12, take=4, shot="wide, handheld"`
     expect printed == CommandResult {
-      stdout: "rename\tA001C002.mxf\tHL_012-03_A_CU.mxf\tloses reel=1, clip=2\n"
-        + "rename\tA001C002.xml\tHL_012-03_A_CU.xml\tloses reel=1, clip=2\n"
-        + "rename\tA001C003.mxf\tHL_012-04_A_WH.mxf\tloses reel=1, clip=3\n"
-        + "rename\tB001C002.mxf\tHL_012-03_B.mxf\tloses reel=1, clip=2\n",
+      stdout: "rename\tA001C002.mxf\tHL_012-03_A_CU.mxf\tloses reel=1, clip=2\t{close}\n"
+        + "rename\tA001C002.xml\tHL_012-03_A_CU.xml\tloses reel=1, clip=2\t{close}\n"
+        + "rename\tA001C003.mxf\tHL_012-04_A_WH.mxf\tloses reel=1, clip=3\t{wide}\n"
+        + "rename\tB001C002.mxf\tHL_012-03_B.mxf\tloses reel=1, clip=2\tscene=12, take=3\n",
       stderr: "4 to rename, 0 to keep, 0 to hold; 4 would lose information\n",
     }
 
@@ -586,16 +588,16 @@ test "a clip is held if its rows are missing, disagree or make no free name" wit
     expect run_logged_plan(numbered_clip, slated_clip, log, list) == CommandResult {
       exit_code: 1,
       stdout: """
-        rename\tC001.mxf\tS12T01.mxf\tloses clip=1
-        hold\tC002.mxf\t\tlog lines 5 and 7 disagree
-        hold\tC003.mxf\t\tit isn't in the log
-        hold\tC004.mxf\t\ttake is missing
-        hold\tC005.mxf\t\tscene=12A doesn't fit: it must be an unpadded number up to 99
-        hold\tC006.mxf\t\tS14T01.mxf would clash with the clip C007.mxf
-        hold\tC007.mxf\t\tS14T01.mxf would clash with the clip C006.mxf
-        hold\tC008.mxf\t\tlog lines 13 and 14 disagree
-        rename\tC009.mxf\tS12T02.mxf\tloses clip=9
-        hold\tThumbs.db\t\texpected "C" at "Thumbs.db"
+        rename\tC001.mxf\tS12T01.mxf\tloses clip=1\tscene=12, take=1
+        hold\tC002.mxf\t\tlog lines 5 and 7 disagree\t
+        hold\tC003.mxf\t\tit isn't in the log\t
+        hold\tC004.mxf\t\ttake is missing\t
+        hold\tC005.mxf\t\tscene=12A doesn't fit: it must be an unpadded number up to 99\t
+        hold\tC006.mxf\t\tS14T01.mxf would clash with the clip C007.mxf\t
+        hold\tC007.mxf\t\tS14T01.mxf would clash with the clip C006.mxf\t
+        hold\tC008.mxf\t\tlog lines 13 and 14 disagree\t
+        rename\tC009.mxf\tS12T02.mxf\tloses clip=9\tscene=12, take=2
+        hold\tThumbs.db\t\texpected "C" at "Thumbs.db"\t
 
         """,
       stderr: "2 to rename, 0 to keep, 8 to hold; 2 would lose information\n",
@@ -611,13 +613,13 @@ test "a log fills in a name's optional fields, and never overrules them" with sc
     expect run_logged_plan(from, slated_movie, log, list) == CommandResult {
       exit_code: 1,
       stdout: """
-        rename\tS10.mov\tS10T01.mov\t
-        keep\tS11T02.mov\tS11T02.mov\t
-        hold\tS12T03.mov\t\tthe name has take=3, but the log has take=4
-        rename\tS13T05_a.mov\tS13T05.mov\tloses unit=a
-        hold\tS14T01_a.mov\t\tthe name has unit=a, but the log has unit=b
-        hold\tS15.mov\t\tS15T07.mov would clash with the clip s15t07.MOV
-        hold\ts15t07.MOV\t\texpected "S" at "s15t07.MOV"
+        rename\tS10.mov\tS10T01.mov\t\ttake=1
+        keep\tS11T02.mov\tS11T02.mov\t\t
+        hold\tS12T03.mov\t\tthe name has take=3, but the log has take=4\t
+        rename\tS13T05_a.mov\tS13T05.mov\tloses unit=a\t
+        hold\tS14T01_a.mov\t\tthe name has unit=a, but the log has unit=b\t
+        hold\tS15.mov\t\tS15T07.mov would clash with the clip s15t07.MOV\t
+        hold\ts15t07.MOV\t\texpected "S" at "s15t07.MOV"\t
 
         """,
       stderr: "2 to rename, 1 to keep, 4 to hold; 1 would lose information\n",
@@ -630,8 +632,8 @@ test "a contradicted value is quoted, and a cell can't add a row or a column" wi
   log = "reel,note\n1,\"c\"\"d\"\n2,\"x\ny\tz\"\n"
   with_tool(() => {
     expect run_logged_plan(noted, noted, log, "1_a,b\n2_a").stdout == """
-      hold\t1_a,b\t\tthe name has note="a,b", but the log has note="c\\"d"
-      hold\t2_a\t\tthe name has note=a, but the log has note=x\u{fffd}y\u{fffd}z
+      hold\t1_a,b\t\tthe name has note="a,b", but the log has note="c\\"d"\t
+      hold\t2_a\t\tthe name has note=a, but the log has note=x\u{fffd}y\u{fffd}z\t
 
       """
   })
@@ -654,5 +656,13 @@ test "no plan is printed if the log is bad, or lacks a field that's needed" with
     expect run_logged_plan(numbered_clip, slated_clip, log, "C001.mxf\n")
       == failure(u8(exit_code), message)
     expect run_command("plan from to --log gone") == failure(2, `"gone": no such file or folder`)
+  })
+}
+
+test "a clip that keeps its name may still gain a field" with scenarios {
+  with_tool(() => {
+    first_takes = "name S\{scene\}T01.mxf\nfield scene number 2"
+    expect run_logged_plan(first_takes, slated_clip, "scene,take\n12,1", "S12T01.mxf").stdout
+      == "keep\tS12T01.mxf\tS12T01.mxf\t\ttake=1\n"
   })
 }

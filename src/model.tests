@@ -1,7 +1,7 @@
 // Compares the program with a model, on small generated conventions. The model writes a name by
 // spelling each field in turn, and reads one by trying every way to cut it.
 import ./convention { Convention }
-import ./converter { Converter }
+import ./converter { Converted, Converter }
 import ./description
 import ./plan
 import ./writer { Unwritable }
@@ -338,7 +338,7 @@ test "a plan renames every clip that can be, and no other" (
 
   for at, decision in plan.decide(connection, names) {
     match expected[at] {
-      :named(name, left_out) => expect decision == :rename(convention.Written { name, left_out })
+      :named(name, lost) => expect decision == :rename(Converted { name, lost, gained: Map() })
       :unreadable => expect decision is :hold(:unreadable(_))
       :unwritable(problem) => expect decision == :hold(:unwritable(problem))
       :not_a_file_name(_) | :too_long(_) => panic("no design's name is all dots, or long")

@@ -1,7 +1,7 @@
 // Decides which clips of a list can be renamed.
 import unicode
-import ./convention { NotAFileName, Written }
-import ./converter { Converter }
+import ./convention { NotAFileName }
+import ./converter { Converted, Converter }
 import ./reader { Mismatch }
 import ./shot_log { Discrepancy }
 import ./writer { Unwritable }
@@ -9,7 +9,7 @@ import ./writer { Unwritable }
 pub const max_name_bytes = 255  // Many drives refuse a longer name.
 
 // A clip that's held keeps its name.
-pub type Decision = rename(Written) | hold(Obstacle)
+pub type Decision = rename(Converted) | hold(Obstacle)
 
 pub type Obstacle =
   | unreadable(Mismatch)

@@ -8,7 +8,8 @@ import ./wording
 
 pub type Action = rename | keep | hold
 
-pub data Row { action: Action, old_name: Text, new_name: Text, note: Text }
+// Only a plan with a log has a column for `gains`.
+pub data Row { action: Action, old_name: Text, new_name: Text, note: Text, gains: Text? = none }
 
 pub fn rows(converter: Converter, old_names: [Text]) -> List<Row> {
   // Each clip has one row, in the list's order.
@@ -19,7 +20,7 @@ pub fn rows(converter: Converter, old_names: [Text]) -> List<Row> {
   claim every row in result {
     if row.action != :hold {
       row.new_name == converter.convert(row.old_name).name
-        and row.note == loss_note(converter.convert(row.old_name).left_out)
+        and row.note == loss_note(converter.convert(row.old_name).lost)
     }
   }
 
@@ -76,6 +77,7 @@ pub fn rows(converter: Converter, old_names: [Text]) -> List<Row> {
   }
 
   decisions = plan.decide(converter, old_names)
+  has_log = converter.log is not none
   List.filled_by(old_names.size, at => {
     old_name = old_names[at]
     match decisions[at] {
@@ -83,13 +85,15 @@ pub fn rows(converter: Converter, old_names: [Text]) -> List<Row> {
         action: if new.name == old_name { :keep } else { :rename },
         old_name,
         new_name: new.name,
-        note: loss_note(new.left_out),
+        note: loss_note(new.lost),
+        gains: if has_log { field.listed(new.gained) } else { none },
       }
       :hold(obstacle) => Row {
         action: :hold,
         old_name,
         new_name: "",
         note: explain(converter, old_names, at, obstacle),
+        gains: if has_log { "" } else { none },
       }
     }
   })
@@ -120,13 +124,16 @@ fn explain(converter: Converter, old_names: [Text], at: Size, obstacle: Obstacle
   }
 }
 
-// Always has four columns, even if a listed name contains a tab.
+// Always has four columns, or five with a log, even if a listed name contains a tab.
 pub fn Row.line(self) -> Text {
   claim result
     == "{@action.name}\t{replace_control_chars(@old_name)}\t"
       + "{replace_control_chars(@new_name)}\t{replace_control_chars(@note)}"
+      + if @gains is some(gains) { "\t{replace_control_chars(gains)}" } else { "" }
 
-  [@action.name, @old_name, @new_name, @note].map(cell => replace_control_chars(cell)).join("\t")
+  line =
+    [@action.name, @old_name, @new_name, @note].map(cell => replace_control_chars(cell)).join("\t")
+  if @gains is some(gains) { "{line}\t{replace_control_chars(gains)}" } else { line }
 }
 
 pub fn summary(all_rows: [Row]) -> Text {
