@@ -81,3 +81,13 @@ fn together(take fields: Fields, logged: Fields) -> Fields {
   for key, value in logged { fields[key] = value }
   fields
 }
+
+// How many of the log's rows belong to none of these clips.
+pub fn Converter.count_unmatched(self, old_names: [Text]) -> Int {
+  log = @log else return 0
+  log.count_unmatched(old_names.filter_map(name => @readable_fields(name)))
+}
+
+fn Converter.readable_fields(self, old_name: Str) -> Fields? {
+  @source.read(old_name) catch _ { return none }
+}

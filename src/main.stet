@@ -142,7 +142,7 @@ fn print_plan(connection: Converter, old_names: [Text]) -> u8 {
 
   rows = report.rows(connection, old_names)
   print_lines(rows.map(row => row.line()))
-  io.print_error(report.summary(rows))
+  io.print_error(report.summary(rows, connection.count_unmatched(old_names)))
   if rows.any(row => row.action == :hold) { exit_refused } else { 0 }
 }
 

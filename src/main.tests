@@ -666,3 +666,47 @@ test "a clip that keeps its name may still gain a field" with scenarios {
       == "keep\tS12T01.mxf\tS12T01.mxf\t\ttake=1\n"
   })
 }
+
+test "rows that belong to no clip are counted last, and aren't an error" with scenarios {
+  from = "name R\{reel\}C\{clip\}.tif\nfield reel number 3\nfield clip number 3"
+  to = """
+    name \{date\}_C\{clip\}[_\{lab\}\{reel\}].tiff
+    field date text 4 0-9
+    field clip number 3
+    field lab text 1 A-Z
+    field reel number 3
+    """
+  log = "reel,date,lab\n1,0105,L\n2,0106,\n3,0107,L\n,0108,L\n"
+  list = "R001C001.tif\nR001C002.tif\nR002C001.tif\n"
+  with_tool(() => {
+    expect run_logged_plan(from, to, log, list) == CommandResult {
+      stdout: """
+        rename\tR001C001.tif\t0105_C001_L001.tiff\t\tdate=0105, lab=L
+        rename\tR001C002.tif\t0105_C002_L001.tiff\t\tdate=0105, lab=L
+        rename\tR002C001.tif\t0106_C001.tiff\tloses reel=2\tdate=0106
+
+        """,
+      stderr: "3 to rename, 0 to keep, 0 to hold; 1 would lose information; "
+        + "3 would change extension; 2 unmatched in the log\n",
+    }
+  })
+}
+
+test "a text key's zeros matter, and a clip with no row keeps its name taken" with scenarios {
+  from = "name \{clip\}.mov\nfield clip text 3 0-9"
+  to = "name \{slate\}.mov\nfield slate number 3"
+  log = "clip,slate\n001,2\n2,50\n003,000\n"
+  with_tool(() => {
+    expect run_logged_plan(from, to, log, "001.mov\n002.mov\n003.mov\n") == CommandResult {
+      exit_code: 1,
+      stdout: """
+        hold\t001.mov\t\t002.mov would clash with the clip 002.mov\t
+        hold\t002.mov\t\tit isn't in the log\t
+        rename\t003.mov\t000.mov\tloses clip=003\tslate=0
+
+        """,
+      stderr: "1 to rename, 0 to keep, 2 to hold; 1 would lose information; "
+        + "1 unmatched in the log\n",
+    }
+  })
+}

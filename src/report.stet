@@ -136,13 +136,15 @@ pub fn Row.line(self) -> Text {
   if @gains is some(gains) { "{line}\t{replace_control_chars(gains)}" } else { line }
 }
 
-pub fn summary(all_rows: [Row]) -> Text {
+pub fn summary(all_rows: [Row], unmatched: Int) -> Text {
   counts =
     Action.all.map(action => "{all_rows.count(row => row.action == action)} to {action.name}")
   losing = all_rows.count(row => row.action != :hold and not row.note.is_empty())
-  totals = "{counts.join(", ")}; {losing} would lose information"
+  var totals = "{counts.join(", ")}; {losing} would lose information"
   relabeled = all_rows.count(row => row.changes_extension())
-  if relabeled == 0 { totals } else { "{totals}; {relabeled} would change extension" }
+  if relabeled > 0 { totals += "; {relabeled} would change extension" }
+  if unmatched > 0 { totals += "; {unmatched} unmatched in the log" }
+  totals
 }
 
 fn Row.changes_extension(self) -> Bool {

@@ -51,3 +51,8 @@ pub fn ShotLog.fields_for(self, clip: Fields) -> Fields {
 
   first.fields
 }
+
+pub fn ShotLog.count_unmatched(self, clips: [Fields]) -> Int {
+  listed = Set.of(clips.map(clip => key_of(@key_names, clip)))
+  @rows.count(row => not listed.has(key_of(@key_names, row.fields)))
+}
