@@ -1,5 +1,6 @@
 // These tests run the real main on a simulated machine.
 import server/scenarios { CommandResult, run_command }
+import ./log_model { Footage, Sheet }
 import ./model { Design, Outcome, Pick }
 
 const camera: Str = embed "../examples/camera.clips"
@@ -364,8 +365,9 @@ test "gaining an extension counts as a change, and recasing one doesn't" with sc
 // Whether the note gives the model's reason for holding the clip.
 fn is_reason(note: Str, names: [Text], at: Size, outcome: Outcome) -> Bool {
   match outcome {
-    :named(_, _) => false
+    :named(_, _, _) => false
     :unreadable => note.starts_with("expected ")
+    :discrepancy(expected) => note == expected
     :unwritable(:missing(name)) => note == "{name} is missing"
     :unwritable(:does_not_fit(name, value)) => note.starts_with("{name}={value} doesn't fit: ")
     :not_a_file_name(name) => note == "\"{name}\" can't be a file's name"
@@ -384,15 +386,17 @@ fn expect_models_plan(from: Design, to: Design, picks: [Pick]) {
   expect_plan(printed, names, model.outcomes(from, to, names))
 }
 
-fn expect_plan(printed: CommandResult, names: [Text], outcomes: [Outcome]) {
+// `unmatched` is none for a plan without a log.
+fn expect_plan(printed: CommandResult, names: [Text], outcomes: [Outcome], unmatched: Int? = none) {
+  fourth_tab = if unmatched is none { "" } else { "\t" }
   lines = printed.stdout.lines()
   expect lines.size == names.size
 
   var renamed = 0, kept = 0, held = 0, losing = 0, relabeled = 0
   for at, outcome in outcomes {
-    :named(new_name, lost) = outcome else {
+    :named(new_name, lost, gains) = outcome else {
       held += 1
-      expect lines[at].strip_prefix("hold\t{names[at]}\t\t") is some(note)
+      expect lines[at].strip_prefix("hold\t{names[at]}\t\t")?.strip_suffix(fourth_tab) is some(note)
         and is_reason(note, names, at, outcome)
       continue
     }
@@ -401,7 +405,7 @@ fn expect_plan(printed: CommandResult, names: [Text], outcomes: [Outcome]) {
     losses = lost.keys().sorted().map(key => "{key}={lost[key]}").join(", ")
     note = if lost.is_empty() { "" } else { "loses {losses}" }
     action = if new_name == names[at] { "keep" } else { "rename" }
-    expect lines[at] == "{action}\t{names[at]}\t{new_name}\t{note}"
+    expect lines[at] == "{action}\t{names[at]}\t{new_name}\t{note}{fourth_tab}{gains.join(", ")}"
     if action == "keep" { kept += 1 } else { renamed += 1 }
     if not lost.is_empty() { losing += 1 }
     if model.extension(new_name) != model.extension(names[at]) { relabeled += 1 }
@@ -410,6 +414,7 @@ fn expect_plan(printed: CommandResult, names: [Text], outcomes: [Outcome]) {
   var totals =
     "{renamed} to rename, {kept} to keep, {held} to hold; {losing} would lose information"
   if relabeled > 0 { totals += "; {relabeled} would change extension" }
+  if unmatched is some(count) and count > 0 { totals += "; {count} unmatched in the log" }
   expect printed.stderr == "{totals}\n"
   expect printed.exit_code == u8(held > 0)
 }
@@ -461,7 +466,7 @@ fn TitledClip.name(self) -> Text {
 fn TitledClip.outcome_alone(self) -> Outcome {
   title = @title()
   if title is "." | ".." { return :not_a_file_name(title) }
-  :named(title, if @has_take { Map.of_pairs([("take", "1")]) } else { Map() })
+  :named(title, if @has_take { Map.of_pairs([("take", "1")]) } else { Map() }, [])
 }
 
 test "a plan holds just the clips that a drive would have trouble with" (clips: List<TitledClip>)
@@ -707,6 +712,20 @@ test "a text key's zeros matter, and a clip with no row keeps its name taken" wi
         """,
       stderr: "1 to rename, 0 to keep, 2 to hold; 1 would lose information; "
         + "1 unmatched in the log\n",
+    }
+  })
+}
+
+test "a printed plan with a log is the model's" (sheet: Sheet, clips: List<Footage>)
+    with scenarios {
+  names = clips.map(clip => clip.name())
+  with_tool(() => {
+    printed = run_logged_plan(log_model.source, log_model.target, sheet.saved(), names.join("\n"))
+    if sheet.refusal() is some(exit_code) {
+      expect printed.exit_code == exit_code and printed.stdout == ""
+    } else {
+      outcomes = model.in_one_folder(names, clips.map(clip => sheet.outcome_alone(clip)))
+      expect_plan(printed, names, outcomes, sheet.unmatched(clips))
     }
   })
 }

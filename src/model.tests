@@ -271,8 +271,9 @@ pub fn extension(name: Str) -> Text {
 }
 
 pub type Outcome =
-  | named(new_name: Text, lost: Map<Text, Text>)
+  | named(new_name: Text, lost: Map<Text, Text>, gains: List<Text>)
   | unreadable
+  | discrepancy(note: Text)
   | unwritable(Unwritable)
   | not_a_file_name(Text)
   | clash(new_name: Text, rivals: List<Size>)
@@ -281,7 +282,7 @@ pub type Outcome =
 fn outcome_alone(from: Design, to: Design, name: Str) -> Outcome {
   [fields] = from.readings(name) else return :unreadable
   adopted = to.adopt(Clip { name, fields }) catch problem { return :unwritable(problem) }
-  :named(adopted.name, fields.filter((key, _) => not adopted.fields.has(key)))
+  :named(adopted.name, fields.filter((key, _) => not adopted.fields.has(key)), [])
 }
 
 pub fn outcomes(from: Design, to: Design, names: [Text]) -> List<Outcome> {
@@ -291,11 +292,11 @@ pub fn outcomes(from: Design, to: Design, names: [Text]) -> List<Outcome> {
 // What happens to each clip on a drive, given what the two conventions make of it.
 pub fn in_one_folder(names: [Text], alone: [Outcome]) -> List<Outcome> {
   List.filled_by(names.size, at => {
-    :named(wanted, _) = alone[at] else return alone[at]
+    :named(wanted, _, _) = alone[at] else return alone[at]
     var rivals = List<Size>()
     for other, name in names {
       has_it = on_drive(name) == on_drive(wanted)
-      wants_it = alone[other] is :named(also, _) and on_drive(also) == on_drive(wanted)
+      wants_it = alone[other] is :named(also, _, _) and on_drive(also) == on_drive(wanted)
       if other != at and (has_it or wants_it) { rivals.push(other) }
     }
 
@@ -338,9 +339,10 @@ test "a plan renames every clip that can be, and no other" (
 
   for at, decision in plan.decide(connection, names) {
     match expected[at] {
-      :named(name, lost) => expect decision == :rename(Converted { name, lost, gained: Map() })
+      :named(name, lost, _) => expect decision == :rename(Converted { name, lost, gained: Map() })
       :unreadable => expect decision is :hold(:unreadable(_))
       :unwritable(problem) => expect decision == :hold(:unwritable(problem))
+      :discrepancy(_) => panic("there's no log")
       :not_a_file_name(_) | :too_long(_) => panic("no design's name is all dots, or long")
       :clash(new_name, rivals) =>
         expect rivals.any(rival => decision == :hold(:clash(new_name, rival)))
