@@ -25,6 +25,13 @@ pub spec fn is_part_of(part: Fields, whole: Fields) -> Bool {
   every name, value in part { whole.get(name) == value }
 }
 
+// Whether no field has different values in the two.
+pub spec fn are_compatible(one: Fields, other: Fields) -> Bool {
+  every name, value in other {
+    if one.has(name) { one.get(name) == value }
+  }
+}
+
 pub type Kind = text(allowed: List<CharRange>, length: Length) | number(Length) | codes(CodeTable)
 
 pub spec fn Kind.has_spelling(self, text: Str) -> Bool {
@@ -100,6 +107,7 @@ pub fn Field.value_of(self, spelling: Str) -> Text? {
 // A log's cell holds a value and not a spelling, except that a number may be padded.
 pub fn Field.value_in_cell(self, cell: Str) -> Text {
   require not cell.is_empty()
+  claim result == cell or (@kind is :number(_) and is_unpadded(result, cell))
 
   if @kind is :number(_) and cell.bytes.all(byte => byte.is_digit()) { unpad(cell) } else { cell }
 }
