@@ -86,6 +86,10 @@ pub fn Convention.write_what_fits(self, fields: Fields) -> Written {
     if @read(result.name) returns carried { is_divided(fields, carried, result.left_out) }
   }
 
+  claim if succeeds {
+    if @read(result.name) returns carried { identical(carried, result.carried) }
+  }
+
   // Fields that were read from a name all fit, and make that name again.
   claim every known: Text {
     if @read(known) returns found {

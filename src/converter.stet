@@ -1,6 +1,6 @@
 // One convention's parser, connected to another's formatter. Fields are matched by their names.
 import ./convention { Convention, Written, is_divided }
-import ./field { Fields }
+import ./field { Fields, are_compatible, is_difference, is_part_of }
 import ./pattern { required_fields }
 import ./shot_log { ShotLog }
 
@@ -40,14 +40,52 @@ pub fn Converter.convert(self, old_name: Str) -> Converted {
     @source.read(old_name) succeeds and @target.read(result.name) never fails
   }
 
-  // The new name says nothing that the old one didn't, and all that it doesn't say is reported.
+  // The new name never contradicts the old one, and just what it loses and gains is reported.
+  claim if succeeds and @source.read(old_name) returns found {
+    if @target.read(result.name) returns carried {
+      are_compatible(found, carried)
+        and is_difference(result.lost, found, carried)
+        and is_difference(result.gained, carried, found)
+    }
+  }
+
+  // The clip has a row. Each of its rows has all that was gained, and doesn't contradict the new
+  // name.
+  claim if succeeds and @log is some(shots) and @source.read(old_name) returns found {
+    if @target.read(result.name) returns carried {
+      not shots.has_discrepancy(found) and every row in shots.rows {
+        if shots.is_for(row, found) {
+          is_part_of(result.gained, row.fields) and are_compatible(row.fields, carried)
+        }
+      }
+    }
+  }
+
+  // If its rows are sound, it only fails if the name's fields and the row's can't be written.
+  claim if @log is some(shots) and @source.read(old_name) returns found {
+    if shots.fields_for(found) returns logged {
+      if @target.write_what_fits(together(found, logged)) returns _ { succeeds }
+    }
+  }
+
+  // If there's a new name that says all that the old one and its row do, the clip gets it.
+  claim every new_name: Text {
+    if @log is some(shots) and @source.read(old_name) returns found {
+      if shots.fields_for(found) returns logged and @target.read(new_name) returns same {
+        if same == together(found, logged) { succeeds and result.name == new_name }
+      }
+    }
+  }
+
+  // Without a log, the new name says nothing that the old one didn't, and all that it doesn't say
+  // is reported.
   claim if succeeds and @log is none {
     if @target.read(result.name) returns carried {
       is_divided(@source.read(old_name), carried, result.lost)
     }
   }
 
-  // It only fails if the old name can't be read, or its fields can't be written.
+  // It then only fails if the old name can't be read, or its fields can't be written.
   claim if @log is none and @source.read(old_name) returns found {
     if @target.write_what_fits(found) returns _ { succeeds }
   }
@@ -69,7 +107,15 @@ pub fn Converter.convert(self, old_name: Str) -> Converted {
     return Converted { name, lost: left_out, gained: Map() }
   }
 
-  written = @target.write_what_fits(together(own, log.fields_for(own)))
+  in_log = log.fields_for(own)
+  known = together(own, in_log)
+  prove are_compatible(own, in_log)
+  prove is_part_of(own, known) and is_part_of(in_log, known)
+  written = @target.write_what_fits(known)
+  prove is_part_of(written.carried, known)
+  prove are_compatible(own, written.carried)
+  prove are_compatible(in_log, written.carried)
+  prove every key, value in written.carried { own.has(key) or in_log.get(key) == value }
   Converted {
     name: written.name,
     lost: own.filter((key, _) => not written.carried.has(key)),
@@ -78,6 +124,10 @@ pub fn Converter.convert(self, old_name: Str) -> Converted {
 }
 
 fn together(take fields: Fields, logged: Fields) -> Fields {
+  claim every key: Text {
+    result.get(key) == if logged.has(key) { logged.get(key) } else { (old fields).get(key) }
+  }
+
   for key, value in logged { fields[key] = value }
   fields
 }

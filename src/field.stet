@@ -12,6 +12,9 @@ import ./matcher { CharRange, Length, Matcher, is_number, is_text }
 pub type Fields = Map<Text, Text>
 
 pub fn listed(fields: Fields) -> Text {
+  claim result
+    == fields.entry_list().map(each => "{each.key}={as_list_item(each.value)}".bytes).join(", ")
+
   fields.map((name, value) => "{name}={as_list_item(value)}").join(", ")
 }
 
@@ -30,6 +33,11 @@ pub spec fn are_compatible(one: Fields, other: Fields) -> Bool {
   every name, value in other {
     if one.has(name) { one.get(name) == value }
   }
+}
+
+// Whether `rest` is just those of the fields that `other` doesn't have.
+pub spec fn is_difference(rest: Fields, fields: Fields, other: Fields) -> Bool {
+  is_part_of(rest, fields) and every name, _ in fields { rest.has(name) != other.has(name) }
 }
 
 pub type Kind = text(allowed: List<CharRange>, length: Length) | number(Length) | codes(CodeTable)

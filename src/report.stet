@@ -24,6 +24,17 @@ pub fn rows(converter: Converter, old_names: [Text]) -> List<Row> {
     }
   }
 
+  // Just with a log, each row also lists what its new name gained.
+  claim every row in result {
+    if converter.log is none {
+      row.gains is none
+    } else if row.action == :hold {
+      row.gains == ""
+    } else {
+      row.gains == field.listed(converter.convert(row.old_name).gained)
+    }
+  }
+
   claim every row in result {
     match row.action {
       :rename => row.new_name != row.old_name

@@ -103,6 +103,7 @@ spec fn is_group(
 // Returns the fields that all of the clip's rows have, given those of its name.
 pub fn ShotLog.fields_for(self, clip: Fields) -> Fields {
   claim fails == @has_discrepancy(clip)
+  claim if succeeds { are_compatible(clip, result) }
   claim if succeeds {
     every row in @rows {
       if @is_for(row, clip) { row.fields == result }
