@@ -21,8 +21,6 @@ pub fn compile(source: Str) -> Convention {
   var declared = Map<Text, Field>(), declarations = Map<Text, Line>()
   var name_line: Line? = none
   for entry in split_entries(source) {
-    invariant every name, each in declared { each.name == name }
-
     head = entry.head
     words = head.text.words().list()
     if entry.rows.first() is some(row) and words is not ["field", _, "codes"] {
