@@ -1,14 +1,21 @@
 # Notes
 
 ## Open questions
-None.
+- May clips in different folders have the same name? For now they may not, by rule 3 and SPEC.md,
+  which the ticket on folders didn't lift. Nor can a list show that two folders are different, as
+  with `card1/` and `/Volumes/Day 3/card1/`, or a link. So cards that reuse names have to be planned
+  one at a time.
+- What should happen to a clip whose folder has a control character? A tab would add a column, and
+  others can break a row or act on a terminal, so rules 10 and 11 can't both be kept as they were
+  given. For now it's held, as it was before, and its row has U+FFFD for those characters.
 
 ## Rules that must always hold
 1. Reading a name that the tool wrote gives back exactly the fields that I wrote it from.
 2. A convention is refused if some name could be read in two ways, so that a field's end can't be
    determined.
 3. A plan never gives two clips the same name, or gives a clip a name that another one has. Names
-   that differ only in dots and spaces at their end count as the same.
+   that differ only in dots and spaces at their end count as the same. Their folders make no
+   difference.
 4. A plan never invents a field: every value in a new name comes from that clip's old name or its
    own rows of the log, and contradicts neither.
 5. A plan tells me every field that the old name would lose. With a log, it also lists just the
@@ -16,22 +23,32 @@ None.
 6. Writing the fields that I read from a name gives that same name, so they have one spelling.
 7. A printed row pairs a clip with its own new name, and says `keep` only if the two are the same.
 8. A rename stays in its folder: `.` and `..` are never read, written or planned as a clip's name.
-9. No `rename` row has a new name of more than 255 bytes.
+9. No `rename` row has a new name of more than 255 bytes, not counting its folder.
 10. A clip is held only if it can't be read or written, if its new name clashes or is too long, or
     if there's a log and its rows are missing, differ from each other or contradict its name.
+    The one exception is a folder with a control character (see above).
+11. A clip's folder is printed as I listed it, and is the same before and after its rename.
+12. A list with no `/` in it gets the plan that it did before lines could have folders.
 
 ## Other rules
 - If several clips would get one name, all of them are held. A name that's listed twice counts as
   two clips, since they may come from different cards.
 - A clip may not take a name that another is giving up, so a plan is safe in any order, or half
   carried out. Two clips can't swap names.
+- A rename also clashes with a folder that the list shows at its new path, since `mv` would move the
+  clip into that folder. Paths are compared part by part, as names are, once `.`, `..` and doubled
+  slashes are worked out. An absolute path never matches a relative one.
+- A clash's note has the new name, and the other clip's whole line. Only a line that's repeated
+  exactly is said to be listed more than once.
+- A line that ends in `/` has no name to clash with another clip's.
+- A direction mark in a folder is printed as it is, though in a name or a note it becomes U+FFFD.
 - Clashes ignore case and how accents are encoded. Reading a name does heed case.
 - Names that differ only in spaces at their ends, or in invisible characters such as a byte-order
   mark, clash too. All that a clash ignores combines, so any kind of space, or an invisible
   character, may be among the final dots. A dot anywhere else tells names apart.
 - Names of nothing but dots and spaces all clash, with each other and with a listed `.` or `..`.
-- A new name that's too long still clashes with others, and a clip with both faults gets the
-  clash's note.
+- A held clip's new name still clashes with others. The note gives the first of its faults: a clash
+  with a clip, a name that's too long, a control character in its folder, or a clash with a folder.
 - If the new convention requires a field that's neither in the old one nor a column of the log, no
   plan is printed. A fault in the log is reported ahead of that.
 - A clip that keeps its name can still lose a field, if the new convention has that part of the name
