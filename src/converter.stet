@@ -1,6 +1,7 @@
 // One convention's parser, connected to another's formatter. Fields are matched by their names.
 import ./convention { Convention, Written, is_divided }
 import ./field { Fields, are_compatible, is_difference, is_part_of }
+import ./listing { name_in }
 import ./pattern { required_fields }
 import ./shot_log { ShotLog }
 
@@ -132,10 +133,10 @@ fn together(take fields: Fields, logged: Fields) -> Fields {
   fields
 }
 
-// How many of the log's rows belong to none of these clips.
-pub fn Converter.count_unmatched(self, old_names: [Text]) -> Int {
+// How many of the log's rows belong to none of the listed clips.
+pub fn Converter.count_unmatched(self, lines: [Text]) -> Int {
   log = @log else return 0
-  log.count_unmatched(old_names.filter_map(name => @readable_fields(name)))
+  log.count_unmatched(lines.filter_map(line => @readable_fields(name_in(line))))
 }
 
 fn Converter.readable_fields(self, old_name: Str) -> Fields? {

@@ -120,29 +120,29 @@ fn connect(from: cli.File, to: cli.File, log: cli.File?) -> Converter {
 }
 
 fn read_list(list: cli.FileOrDash?) -> List<Text> {
-  var names = List<Text>(), line_number = 0
+  var listed = List<Text>(), line_number = 0
   io.reader_or_stdin(list?.path()).each_line(line => {
     line_number += 1
-    name = line.utf8() else fail Failure.bad_input("line {line_number} of the list isn't UTF-8")
-    if not name.is_empty() { names.push(name) }
+    text = line.utf8() else fail Failure.bad_input("line {line_number} of the list isn't UTF-8")
+    if not text.is_empty() { listed.push(text) }
   })
 
-  names
+  listed
 }
 
-fn print_plan(connection: Converter, old_names: [Text]) -> u8 {
+fn print_plan(connection: Converter, listed: [Text]) -> u8 {
   // Each row is printed once, in order, and nothing else is.
   claim if succeeds {
-    io.printed() == ended(report.rows(connection, old_names).map(row => row.line()))
+    io.printed() == ended(report.rows(connection, listed).map(row => row.line()))
   }
 
   claim if succeeds {
-    result == if report.rows(connection, old_names).any(row => row.action == :hold) { 1 } else { 0 }
+    result == if report.rows(connection, listed).any(row => row.action == :hold) { 1 } else { 0 }
   }
 
-  rows = report.rows(connection, old_names)
+  rows = report.rows(connection, listed)
   print_lines(rows.map(row => row.line()))
-  io.print_error(report.summary(rows, connection.count_unmatched(old_names)))
+  io.print_error(report.summary(rows, connection.count_unmatched(listed)))
   if rows.any(row => row.action == :hold) { exit_refused } else { 0 }
 }
 

@@ -729,3 +729,144 @@ test "a printed plan with a log is the model's" (sheet: Sheet, clips: List<Foota
     }
   })
 }
+
+const scene_then_take = `name {scene}_{take}.mxf` + scene_and_take
+
+test "a clip is renamed in its folder, however that's spelled" with scenarios {
+  list = """
+    ./card1/12_03.mxf
+    12_04.mxf
+    /Volumes/Day 3/caméra B/14_01.mxf
+    ../pickups/15_02.mxf
+    20_01.mxf/20_02.mxf
+    """
+  with_tool(() => {
+    expect run_plan(scene_then_take, slated_clip, list) == CommandResult {
+      stdout: """
+        rename\t./card1/12_03.mxf\t./card1/S12T03.mxf\t
+        rename\t12_04.mxf\tS12T04.mxf\t
+        rename\t/Volumes/Day 3/caméra B/14_01.mxf\t/Volumes/Day 3/caméra B/S14T01.mxf\t
+        rename\t../pickups/15_02.mxf\t../pickups/S15T02.mxf\t
+        rename\t20_01.mxf/20_02.mxf\t20_01.mxf/S20T02.mxf\t
+
+        """,
+      stderr: "5 to rename, 0 to keep, 0 to hold; 0 would lose information\n",
+    }
+  })
+}
+
+test "only the name is read or quoted, and a backslash ends no folder" with scenarios {
+  from = `name S{scene}[T{take}][_{camera}].mxf` + scene_and_take + "\nfield camera text 1 A-Z"
+  list = "card1/S12T03.mxf\ncard1/S12T04_A.mxf\ncard1/S14.mxf\ncard1/Thumbs.db\ncard2\\S15T01.mxf\n"
+  with_tool(() => {
+    expect run_plan(from, slated_clip, list) == CommandResult {
+      exit_code: 1,
+      stdout: """
+        keep\tcard1/S12T03.mxf\tcard1/S12T03.mxf\t
+        rename\tcard1/S12T04_A.mxf\tcard1/S12T04.mxf\tloses camera=A
+        hold\tcard1/S14.mxf\t\ttake is missing
+        hold\tcard1/Thumbs.db\t\texpected "S" at "Thumbs.db"
+        hold\tcard2\\S15T01.mxf\t\texpected "S" at "card2\\S15T01.mxf"
+
+        """,
+      stderr: "1 to rename, 1 to keep, 3 to hold; 1 would lose information\n",
+    }
+  })
+}
+
+test "only the name finds rows in a log" with scenarios {
+  log = "Clip,Scene,Take\n1,12,1\n2,12,2\n4,14,1\n"
+  list = "./card1/C001.mxf\n./card2/C002.mxf\n./card2/C003.mxf\n"
+  with_tool(() => {
+    expect run_logged_plan(numbered_clip, slated_clip, log, list) == CommandResult {
+      exit_code: 1,
+      stdout: """
+        rename\t./card1/C001.mxf\t./card1/S12T01.mxf\tloses clip=1\tscene=12, take=1
+        rename\t./card2/C002.mxf\t./card2/S12T02.mxf\tloses clip=2\tscene=12, take=2
+        hold\t./card2/C003.mxf\t\tit isn't in the log\t
+
+        """,
+      stderr: "2 to rename, 0 to keep, 1 to hold; 2 would lose information; "
+        + "1 unmatched in the log\n",
+    }
+  })
+}
+
+test "a folder doesn't count toward the 255 bytes" with scenarios {
+  deep = "{"d".repeat(99)}/".repeat(3)
+  (fits, too_long) = ("a".repeat(248), "b".repeat(249))
+  to = letters.replace(`{a}`, `HL_{a}.mov`)
+  with_tool(() => {
+    expect run_plan(letters, to, "{deep}slate\ncard1/{fits}\ncard1/{too_long}\n") == CommandResult {
+      exit_code: 1,
+      stdout: """
+        rename\t{deep}slate\t{deep}HL_slate.mov\t
+        rename\tcard1/{fits}\tcard1/HL_{fits}.mov\t
+        hold\tcard1/{too_long}\t\tthe new name has 256 bytes, and 255 is the most
+
+        """,
+      stderr: "2 to rename, 0 to keep, 1 to hold; 0 would lose information; "
+        + "2 would change extension\n",
+    }
+  })
+}
+
+test "a dot in a folder begins no extension" with scenarios {
+  from = `name {scene}_{take}[.{ext}]` + scene_and_take + "\nfield ext text 3 a-z"
+  to = `name S{scene}T{take}` + scene_and_take
+  with_tool(() => {
+    expect run_plan(from, to, "day.1/12_03\nday.1/12_04.mov\n") == CommandResult {
+      stdout: """
+        rename\tday.1/12_03\tday.1/S12T03\t
+        rename\tday.1/12_04.mov\tday.1/S12T04\tloses ext=mov
+
+        """,
+      stderr: "2 to rename, 0 to keep, 0 to hold; 1 would lose information; "
+        + "1 would change extension\n",
+    }
+  })
+}
+
+test "read still takes a name with no folder" with scenarios {
+  with_tool(() => {
+    scenarios.write_file("from", scene_then_take)
+    expect run_command("read from card1/12_03.mxf")
+      == failure(1, `expected scene (2 digits) at "card1/12_03.mxf"`)
+  })
+}
+
+test "a line that ends in a slash is held, and takes up no name" with scenarios {
+  with_tool(() => {
+    expect run_plan(titled_reel, bare_title, "a_1/\n/\ncard/..._2\n").stdout == """
+      hold\ta_1/\t\tit's a folder, with no name after it
+      hold\t/\t\tit's a folder, with no name after it
+      rename\tcard/..._2\tcard/...\tloses reel=2
+
+      """
+  })
+}
+
+test "neither . nor .. is a clip's name in a folder" with scenarios {
+  with_tool(() => {
+    expect run_plan(titled_reel, bare_title, "card/.._1").stdout
+      == "hold\tcard/.._1\t\t\"..\" can't be a file's name\n"
+    expect run_plan(bare_title, bare_title, "card/.").stdout
+      == "hold\tcard/.\t\t\".\" can't be a file's name\n"
+  })
+}
+
+test "names clash whatever their folders are" with scenarios {
+  other = each("", "./card1/", "card1//", "CARD1/", "/Volumes/Day 3/card1/", "card2/")
+  list = "card1/12_03.mxf\n{other}12_03.mxf\ncard1/12_04.mxf\n{other}s12t04.MXF\n"
+  with_tool(() => {
+    expect run_plan(scene_then_take, slated_clip, list).stdout == """
+      hold\tcard1/12_03.mxf\t\tS12T03.mxf would clash with the clip {other}12_03.mxf
+      hold\t{other}12_03.mxf\t\tS12T03.mxf would clash with the clip card1/12_03.mxf
+      hold\tcard1/12_04.mxf\t\tS12T04.mxf would clash with the clip {other}s12t04.MXF
+      hold\t{other}s12t04.MXF\t\texpected scene (2 digits) at "s12t04.MXF"
+
+      """
+    expect run_plan(scene_then_take, slated_clip, "{other}12_03.mxf\n".repeat(2)).stdout
+      == "hold\t{other}12_03.mxf\t\tit's listed more than once\n".repeat(2)
+  })
+}

@@ -2,6 +2,7 @@
 import unicode
 import ./convention { NotAFileName }
 import ./converter { Converted, Converter }
+import ./listing { name_in }
 import ./reader { Mismatch }
 import ./shot_log { Discrepancy }
 import ./writer { Unwritable }
@@ -51,17 +52,24 @@ spec fn has_stem(name: [Char], stem: [Char]) -> Bool {
     and every at in stem.size..name.size { name[at] is '.' | ' ' }
 }
 
-// Returns a decision for each clip. A name that any other clip has now is never given out, even if
-// that clip is renamed too, so the renames are safe in any order.
-pub fn decide(converter: Converter, old_names: [Text]) -> List<Decision> {
-  claim result.size == old_names.size
+// The key of the name that a listed clip has now. A line that ends in `/` takes up no name.
+pub fn taken_key(line: Str) -> Text? {
+  name = name_in(line)
+  if name.is_empty() { none } else { file_key(name) }
+}
+
+// Returns a decision for each line of the list. A name that any other clip has now is never given
+// out, even if that clip is renamed too, so the renames are safe in any order. Names clash whatever
+// their folders are, since two folders that are spelled differently may be the same one.
+pub fn decide(converter: Converter, lines: [Text]) -> List<Decision> {
+  claim result.size == lines.size
 
   // No two clips end up with the same name, whichever of the renames are carried out.
   claim every at, decision in result {
     if decision is :rename(new) {
       every other in 0..result.size {
         if other != at {
-          file_key(new.name) != file_key(old_names[other])
+          taken_key(lines[other]) != file_key(new.name)
             and if result[other] is :rename(also) { file_key(new.name) != file_key(also.name) }
         }
       }
@@ -70,21 +78,23 @@ pub fn decide(converter: Converter, old_names: [Text]) -> List<Decision> {
 
   // Nor does a clip get the name that a held one would have had.
   claim every at, decision in result {
-    every other, name in old_names {
+    every other, line in lines {
       if decision is :rename(new) and other != at {
-        if converter.convert(name) returns also { file_key(new.name) != file_key(also.name) }
+        if converter.convert(name_in(line)) returns also {
+          file_key(new.name) != file_key(also.name)
+        }
       }
     }
   }
 
   // Each new name, and what it loses, comes from that clip's own old name.
   claim every at, decision in result {
-    if decision is :rename(new) { converter.convert(old_names[at]) == new }
+    if decision is :rename(new) { converter.convert(name_in(lines[at])) == new }
   }
 
   // A name of more than 255 bytes may be kept, but is never given out.
   claim every at, decision in result {
-    if decision is :rename(new) { new.name == old_names[at] or new.name.size <= 255 }
+    if decision is :rename(new) { new.name == name_in(lines[at]) or new.name.size <= 255 }
   }
 
   // A clip is only held if it can't be converted, if another has or would get its new name, or
@@ -93,20 +103,20 @@ pub fn decide(converter: Converter, old_names: [Text]) -> List<Decision> {
     match decision {
       :rename(_) => true
       :hold(:unreadable(_) | :discrepancy(_) | :unwritable(_) | :not_a_file_name(_)) =>
-        converter.convert(old_names[at]) fails _
+        converter.convert(name_in(lines[at])) fails _
       :hold(:clash(new_name, rival)) => rival != at
-        and rival < old_names.size
-        and converter.convert(old_names[at]).name == new_name
-        and (file_key(old_names[rival]) == file_key(new_name)
-          or file_key(converter.convert(old_names[rival]).name) == file_key(new_name))
-      :hold(:too_long(byte_count)) => converter.convert(old_names[at]) returns new
-        and new.name != old_names[at]
+        and rival < lines.size
+        and converter.convert(name_in(lines[at])).name == new_name
+        and (taken_key(lines[rival]) == file_key(new_name)
+          or file_key(converter.convert(name_in(lines[rival])).name) == file_key(new_name))
+      :hold(:too_long(byte_count)) => converter.convert(name_in(lines[at])) returns new
+        and new.name != name_in(lines[at])
         and byte_count == new.name.size
         and byte_count > 255
-        and every other, name in old_names {
+        and every other, line in lines {
           if other != at {
-            file_key(name) != file_key(new.name)
-              and if converter.convert(name) returns also {
+            taken_key(line) != file_key(new.name)
+              and if converter.convert(name_in(line)) returns also {
                 file_key(also.name) != file_key(new.name)
               }
           }
@@ -114,7 +124,7 @@ pub fn decide(converter: Converter, old_names: [Text]) -> List<Decision> {
     }
   }
 
-  proposals = old_names.map(name => propose(converter, name))
+  proposals = lines.map(line => propose(converter, line))
   rivals = find_rivals(proposals)
   var decisions = List<Decision>()
   for at, proposal in proposals {
@@ -124,20 +134,20 @@ pub fn decide(converter: Converter, old_names: [Text]) -> List<Decision> {
         proposals[done].decision is :rename(new) and new.name == new_name and rivals[done] == rival
       } else if decision is :hold(:too_long(byte_count)) {
         proposals[done].decision is :rename(new)
-          and is_too_long(old_names[done], new.name)
+          and is_too_long(name_in(lines[done]), new.name)
           and byte_count == new.name.size
           and rivals[done] is none
       } else {
         identical(decision, proposals[done].decision)
           and if decision is :rename(new) {
-            rivals[done] is none and not is_too_long(old_names[done], new.name)
+            rivals[done] is none and not is_too_long(name_in(lines[done]), new.name)
           }
       }
     }
 
     if proposal.decision is :rename(new) and rivals[at] is some(rival) {
       decisions.push(:hold(:clash(new.name, rival)))
-    } else if proposal.decision is :rename(new) and is_too_long(old_names[at], new.name) {
+    } else if proposal.decision is :rename(new) and is_too_long(name_in(lines[at]), new.name) {
       decisions.push(:hold(:too_long(new.name.size)))
     } else {
       decisions.push(proposal.decision)
@@ -153,22 +163,22 @@ fn is_too_long(old_name: Str, new_name: Str) -> Bool {
 }
 
 // What would happen to a clip if it were the only one.
-data Proposal { decision: Decision, old_key: Text, new_key: Text }
+data Proposal { decision: Decision, old_key: Text?, new_key: Text? }
 
-fn propose(converter: Converter, old_name: Str) -> Proposal {
-  claim result.old_key == file_key(old_name)
+fn propose(converter: Converter, line: Str) -> Proposal {
+  claim result.old_key == taken_key(line)
   claim if result.decision is :rename(new) {
-    result.new_key == file_key(new.name) and converter.convert(old_name) == new
+    result.new_key == file_key(new.name) and converter.convert(name_in(line)) == new
   }
 
   claim if result.decision is :hold(obstacle) {
     result.new_key == result.old_key
       and obstacle is :unreadable(_) | :discrepancy(_) | :unwritable(_) | :not_a_file_name(_)
-      and converter.convert(old_name) fails _
+      and converter.convert(name_in(line)) fails _
   }
 
-  old_key = file_key(old_name)
-  new = converter.convert(old_name) catch e {
+  old_key = taken_key(line)
+  new = converter.convert(name_in(line)) catch e {
     obstacle: Obstacle = match e {
       Mismatch(problem) => :unreadable(problem)
       Discrepancy(problem) => :discrepancy(problem)
@@ -182,14 +192,14 @@ fn propose(converter: Converter, old_name: Str) -> Proposal {
   Proposal { old_key, new_key: file_key(new.name), decision: :rename(new) }
 }
 
-spec fn Proposal.involves(self, key: Str) -> Bool { @old_key == key or @new_key == key }
+spec fn Proposal.involves(self, key: Text?) -> Bool { @old_key == key or @new_key == key }
 
 // For each clip, finds another that has its new name, or would get it too.
 fn find_rivals(clips: [Proposal]) -> List<Size?> {
   claim result.size == clips.size
   claim every at, found in result { is_rival(clips, at, found) }
 
-  var involved = Map<Text, List<Size>>()
+  var involved = Map<Text?, List<Size>>()
   for at, clip in clips {
     invariant is_index(involved, clips, at)
 
@@ -218,7 +228,7 @@ spec fn is_rival(clips: [Proposal], at: Int, found: Size?) -> Bool {
 }
 
 // Whether the map lists, for each key, just those of the first `count` clips that involve it.
-spec fn is_index(involved: Map<Text, List<Size>>, clips: [Proposal], count: Int) -> Bool {
+spec fn is_index(involved: Map<Text?, List<Size>>, clips: [Proposal], count: Int) -> Bool {
   count <= clips.size
     and (every at in 0..count {
       involved.get(clips[at].old_key) is some(having)

@@ -3,18 +3,28 @@ import printf { replace_control_chars }
 import ./convention { is_file_name }
 import ./converter { Converter }
 import ./field { Fields, as_list_item }
-import ./plan { Obstacle, file_key }
+import ./listing { folder_in, name_in }
+import ./plan { Obstacle, file_key, taken_key }
 import ./wording
 
 pub type Action = rename | keep | hold
 
-// Only a plan with a log has a column for `gains`.
-pub data Row { action: Action, old_name: Text, new_name: Text, note: Text, gains: Text? = none }
+// Both names are in the one folder. Only a plan with a log has a column for `gains`.
+pub data Row {
+  action: Action,
+  folder: Text = "",
+  old_name: Text,
+  new_name: Text,
+  note: Text,
+  gains: Text? = none,
+}
 
-pub fn rows(converter: Converter, old_names: [Text]) -> List<Row> {
+pub fn rows(converter: Converter, lines: [Text]) -> List<Row> {
   // Each clip has one row, in the list's order.
-  claim result.size == old_names.size
-  claim every at, row in result { row.old_name == old_names[at] }
+  claim result.size == lines.size
+  claim every at, row in result {
+    row.folder == folder_in(lines[at]) and row.old_name == name_in(lines[at])
+  }
 
   // A row that isn't held has that clip's own new name, and lists just what that name loses.
   claim every row in result {
@@ -47,7 +57,7 @@ pub fn rows(converter: Converter, old_names: [Text]) -> List<Row> {
   claim every at, row in result {
     every other_at, other in result {
       if row.action != :hold and other_at != at {
-        file_key(row.new_name) != file_key(other.old_name)
+        (other.old_name == "" or file_key(row.new_name) != file_key(other.old_name))
           and (other.action == :hold or file_key(row.new_name) != file_key(other.new_name))
       }
     }
@@ -55,9 +65,11 @@ pub fn rows(converter: Converter, old_names: [Text]) -> List<Row> {
 
   // Nor do they give out the name that a held clip would have had, even one that's too long.
   claim every at, row in result {
-    every other_at, other in old_names {
+    every other_at, other in lines {
       if row.action != :hold and other_at != at {
-        if converter.convert(other) returns also { file_key(row.new_name) != file_key(also.name) }
+        if converter.convert(name_in(other)) returns also {
+          file_key(row.new_name) != file_key(also.name)
+        }
       }
     }
   }
@@ -77,23 +89,25 @@ pub fn rows(converter: Converter, old_names: [Text]) -> List<Row> {
   claim every at, row in result {
     if row.action == :hold {
       if converter.convert(row.old_name) returns new {
-        (new.name.size > 255 and new.name != row.old_name) or any other_at, other in old_names {
+        (new.name.size > 255 and new.name != row.old_name) or any other_at, other in lines {
           other_at != at
-            and (file_key(other) == file_key(new.name)
-              or (converter.convert(other) returns also
+            and (taken_key(other) == file_key(new.name)
+              or (converter.convert(name_in(other)) returns also
                 and file_key(also.name) == file_key(new.name)))
         }
       }
     }
   }
 
-  decisions = plan.decide(converter, old_names)
+  decisions = plan.decide(converter, lines)
   has_log = converter.log is not none
-  List.filled_by(old_names.size, at => {
-    old_name = old_names[at]
+  List.filled_by(lines.size, at => {
+    folder = folder_in(lines[at])
+    old_name = name_in(lines[at])
     match decisions[at] {
       :rename(new) => Row {
         action: if new.name == old_name { :keep } else { :rename },
+        folder,
         old_name,
         new_name: new.name,
         note: loss_note(new.lost),
@@ -101,9 +115,10 @@ pub fn rows(converter: Converter, old_names: [Text]) -> List<Row> {
       }
       :hold(obstacle) => Row {
         action: :hold,
+        folder,
         old_name,
         new_name: "",
-        note: explain(converter, old_names, at, obstacle),
+        note: explain(converter, lines, at, obstacle),
         gains: if has_log { "" } else { none },
       }
     }
@@ -122,14 +137,15 @@ fn loss_note(lost: Fields) -> Text {
   if lost.is_empty() { "" } else { "loses {field.listed(lost)}" }
 }
 
-fn explain(converter: Converter, old_names: [Text], at: Size, obstacle: Obstacle) -> Text {
+fn explain(converter: Converter, lines: [Text], at: Size, obstacle: Obstacle) -> Text {
   match obstacle {
+    :unreadable(_) if name_in(lines[at]).is_empty() => "it's a folder, with no name after it"
     :unreadable(problem) => wording.mismatch(converter.source.pattern, problem)
     :discrepancy(problem) => wording.discrepancy(problem)
     :unwritable(problem) => wording.unwritable(converter.target.pattern, problem)
     :not_a_file_name(problem) => wording.not_a_file_name(problem)
-    :clash(_, rival) if old_names[rival] == old_names[at] => "it's listed more than once"
-    :clash(new_name, rival) => "{new_name} would clash with the clip {old_names[rival]}"
+    :clash(_, rival) if lines[rival] == lines[at] => "it's listed more than once"
+    :clash(new_name, rival) => "{new_name} would clash with the clip {lines[rival]}"
     :too_long(byte_count) =>
       "the new name has {byte_count} bytes, and {plan.max_name_bytes} is the most"
   }
@@ -138,12 +154,15 @@ fn explain(converter: Converter, old_names: [Text], at: Size, obstacle: Obstacle
 // Always has four columns, or five with a log, even if a listed name contains a tab.
 pub fn Row.line(self) -> Text {
   claim result
-    == "{@action.name}\t{replace_control_chars(@old_name)}\t"
+    == "{@action.name}\t{replace_control_chars(@folder)}{replace_control_chars(@old_name)}\t"
+      + (if @action == :hold { "" } else { replace_control_chars(@folder) })
       + "{replace_control_chars(@new_name)}\t{replace_control_chars(@note)}"
       + if @gains is some(gains) { "\t{replace_control_chars(gains)}" } else { "" }
 
-  line =
-    [@action.name, @old_name, @new_name, @note].map(cell => replace_control_chars(cell)).join("\t")
+  folder = replace_control_chars(@folder)
+  new_folder: Str = if @action == :hold { "" } else { folder }
+  line = "{@action.name}\t{folder}{replace_control_chars(@old_name)}\t"
+    + "{new_folder}{replace_control_chars(@new_name)}\t{replace_control_chars(@note)}"
   if @gains is some(gains) { "{line}\t{replace_control_chars(gains)}" } else { line }
 }
 
