@@ -870,3 +870,23 @@ test "names clash whatever their folders are" with scenarios {
       == "hold\t{other}12_03.mxf\t\tit's listed more than once\n".repeat(2)
   })
 }
+
+test "a folder is printed as it was listed, with all that a clash ignores" with scenarios {
+  folder = each(" a. /", "e\u{301}/", "\u{200f}יום 3\u{200e}/", "\u{202a}a\u{202c}/", `a\"b/`)
+  with_tool(() => {
+    expect run_plan(scene_then_take, slated_clip, "{folder}12_03.mxf\n{folder}S").stdout == """
+      rename\t{folder}12_03.mxf\t{folder}S12T03.mxf\t
+      hold\t{folder}S\t\texpected scene (2 digits) at "S"
+
+      """
+  })
+}
+
+test "a clip is held if its folder has a control character" with scenarios {
+  control = each("\t", "\r", "\u{1b}", "\u{0}", "\u{85}")
+  with_tool(() => {
+    printed = run_plan(scene_then_take, slated_clip, "a{control}b/12_03.mxf")
+    expect printed.stdout == "hold\ta\u{fffd}b/12_03.mxf\t\tits folder has a control character\n"
+    expect printed.exit_code == 1
+  })
+}

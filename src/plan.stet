@@ -2,7 +2,7 @@
 import unicode
 import ./convention { NotAFileName }
 import ./converter { Converted, Converter }
-import ./listing { name_in }
+import ./listing { folder_in, name_in }
 import ./reader { Mismatch }
 import ./shot_log { Discrepancy }
 import ./writer { Unwritable }
@@ -19,6 +19,7 @@ pub type Obstacle =
   | not_a_file_name(NotAFileName)
   | clash(new_name: Text, rival: Size)  // The clip at `rival` has that name, or would get it too.
   | too_long(byte_count: Size)
+  | unprintable_folder  // It has a control character, so a row can't show it as it was listed.
 
 // Names with the same key may be the same file, since a drive may ignore case. Invisible characters
 // don't count either, as one may have come from the list, like a byte-order mark where two meet.
@@ -98,7 +99,7 @@ pub fn decide(converter: Converter, lines: [Text]) -> List<Decision> {
   }
 
   // A clip is only held if it can't be converted, if another has or would get its new name, or
-  // failing those, if it would be renamed to something too long.
+  // failing those, if it would be renamed to something too long, or its folder can't be printed.
   claim every at, decision in result {
     match decision {
       :rename(_) => true
@@ -121,6 +122,7 @@ pub fn decide(converter: Converter, lines: [Text]) -> List<Decision> {
               }
           }
         }
+      :hold(:unprintable_folder) => folder_in(lines[at]).has_controls()
     }
   }
 
@@ -137,6 +139,8 @@ pub fn decide(converter: Converter, lines: [Text]) -> List<Decision> {
           and is_too_long(name_in(lines[done]), new.name)
           and byte_count == new.name.size
           and rivals[done] is none
+      } else if decision is :hold(:unprintable_folder) {
+        folder_in(lines[done]).has_controls()
       } else {
         identical(decision, proposals[done].decision)
           and if decision is :rename(new) {
@@ -149,6 +153,8 @@ pub fn decide(converter: Converter, lines: [Text]) -> List<Decision> {
       decisions.push(:hold(:clash(new.name, rival)))
     } else if proposal.decision is :rename(new) and is_too_long(name_in(lines[at]), new.name) {
       decisions.push(:hold(:too_long(new.name.size)))
+    } else if proposal.decision is :rename(_) and folder_in(lines[at]).has_controls() {
+      decisions.push(:hold(:unprintable_folder))
     } else {
       decisions.push(proposal.decision)
     }

@@ -14,6 +14,7 @@ fn planned(target: Str, names: Str) -> Text {
       :hold(:not_a_file_name(_)) => "impossible"
       :hold(:clash(_, rival)) => "clash:{rival}"
       :hold(:too_long(byte_count)) => "long:{byte_count}"
+      :hold(:unprintable_folder) => "unprintable"
     })
 
   outcomes.join(" ")

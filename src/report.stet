@@ -84,17 +84,19 @@ pub fn rows(converter: Converter, lines: [Text]) -> List<Row> {
     if row.action == :rename { row.new_name.size <= 255 }
   }
 
-  // A clip that can be converted is only held if it would be renamed to something too long, or if
-  // another has or would get its new name.
+  // A clip that can be converted is only held if it would be renamed to something too long, if its
+  // folder can't be printed, or if another has or would get its new name.
   claim every at, row in result {
     if row.action == :hold {
       if converter.convert(row.old_name) returns new {
-        (new.name.size > 255 and new.name != row.old_name) or any other_at, other in lines {
-          other_at != at
-            and (taken_key(other) == file_key(new.name)
-              or (converter.convert(name_in(other)) returns also
-                and file_key(also.name) == file_key(new.name)))
-        }
+        (new.name.size > 255 and new.name != row.old_name)
+          or row.folder.has_controls()
+          or any other_at, other in lines {
+            other_at != at
+              and (taken_key(other) == file_key(new.name)
+                or (converter.convert(name_in(other)) returns also
+                  and file_key(also.name) == file_key(new.name)))
+          }
       }
     }
   }
@@ -148,22 +150,29 @@ fn explain(converter: Converter, lines: [Text], at: Size, obstacle: Obstacle) ->
     :clash(new_name, rival) => "{new_name} would clash with the clip {lines[rival]}"
     :too_long(byte_count) =>
       "the new name has {byte_count} bytes, and {plan.max_name_bytes} is the most"
+    :unprintable_folder => "its folder has a control character"
   }
 }
 
 // Always has four columns, or five with a log, even if a listed name contains a tab.
 pub fn Row.line(self) -> Text {
   claim result
-    == "{@action.name}\t{replace_control_chars(@folder)}{replace_control_chars(@old_name)}\t"
-      + (if @action == :hold { "" } else { replace_control_chars(@folder) })
+    == "{@action.name}\t{printed_folder(@folder)}{replace_control_chars(@old_name)}\t"
+      + (if @action == :hold { "" } else { printed_folder(@folder) })
       + "{replace_control_chars(@new_name)}\t{replace_control_chars(@note)}"
       + if @gains is some(gains) { "\t{replace_control_chars(gains)}" } else { "" }
 
-  folder = replace_control_chars(@folder)
+  folder = printed_folder(@folder)
   new_folder: Str = if @action == :hold { "" } else { folder }
   line = "{@action.name}\t{folder}{replace_control_chars(@old_name)}\t"
     + "{new_folder}{replace_control_chars(@new_name)}\t{replace_control_chars(@note)}"
   if @gains is some(gains) { "{line}\t{replace_control_chars(gains)}" } else { line }
+}
+
+// `mv` needs the folder just as it was listed, even with a direction mark. One with a control
+// character can't be printed that way, so its clips are held.
+fn printed_folder(folder: Str) -> Text {
+  if folder.has_controls() { replace_control_chars(folder) } else { folder }
 }
 
 pub fn summary(all_rows: [Row], unmatched: Int) -> Text {
