@@ -890,3 +890,23 @@ test "a clip is held if its folder has a control character" with scenarios {
     expect printed.exit_code == 1
   })
 }
+
+test "a clip isn't given the name of a folder beside it" with scenarios {
+  list = """
+    card1/12_03.mxf
+    ./card1/S12T03.mxf/12_04.mxf
+    card2/S12T05.mxf/12_05.mxf
+    card1/12_06.mxf
+    card2/S12T06.mxf/12_07.mxf
+    """
+  with_tool(() => {
+    expect run_plan(scene_then_take, slated_clip, list).stdout == """
+      hold\tcard1/12_03.mxf\t\tS12T03.mxf would clash with a folder of that name
+      rename\t./card1/S12T03.mxf/12_04.mxf\t./card1/S12T03.mxf/S12T04.mxf\t
+      rename\tcard2/S12T05.mxf/12_05.mxf\tcard2/S12T05.mxf/S12T05.mxf\t
+      rename\tcard1/12_06.mxf\tcard1/S12T06.mxf\t
+      rename\tcard2/S12T06.mxf/12_07.mxf\tcard2/S12T06.mxf/S12T07.mxf\t
+
+      """
+  })
+}

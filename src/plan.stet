@@ -2,6 +2,7 @@
 import unicode
 import ./convention { NotAFileName }
 import ./converter { Converted, Converter }
+import ./folders { Folders }
 import ./listing { folder_in, name_in }
 import ./reader { Mismatch }
 import ./shot_log { Discrepancy }
@@ -20,6 +21,7 @@ pub type Obstacle =
   | clash(new_name: Text, rival: Size)  // The clip at `rival` has that name, or would get it too.
   | too_long(byte_count: Size)
   | unprintable_folder  // It has a control character, so a row can't show it as it was listed.
+  | onto_folder(new_name: Text)  // `mv` would move the clip into the folder that has this name.
 
 // Names with the same key may be the same file, since a drive may ignore case. Invisible characters
 // don't count either, as one may have come from the list, like a byte-order mark where two meet.
@@ -99,7 +101,7 @@ pub fn decide(converter: Converter, lines: [Text]) -> List<Decision> {
   }
 
   // A clip is only held if it can't be converted, if another has or would get its new name, or
-  // failing those, if it would be renamed to something too long, or its folder can't be printed.
+  // failing those, if that name is too long or a folder's, or its own folder can't be printed.
   claim every at, decision in result {
     match decision {
       :rename(_) => true
@@ -123,11 +125,14 @@ pub fn decide(converter: Converter, lines: [Text]) -> List<Decision> {
           }
         }
       :hold(:unprintable_folder) => folder_in(lines[at]).has_controls()
+      :hold(:onto_folder(new_name)) => converter.convert(name_in(lines[at])).name == new_name
+        and is_onto_folder(Folders(lines), lines[at], new_name)
     }
   }
 
   proposals = lines.map(line => propose(converter, line))
   rivals = find_rivals(proposals)
+  shown = Folders(lines)
   var decisions = List<Decision>()
   for at, proposal in proposals {
     invariant decisions.size == at
@@ -141,6 +146,10 @@ pub fn decide(converter: Converter, lines: [Text]) -> List<Decision> {
           and rivals[done] is none
       } else if decision is :hold(:unprintable_folder) {
         folder_in(lines[done]).has_controls()
+      } else if decision is :hold(:onto_folder(new_name)) {
+        proposals[done].decision is :rename(new)
+          and new.name == new_name
+          and is_onto_folder(shown, lines[done], new_name)
       } else {
         identical(decision, proposals[done].decision)
           and if decision is :rename(new) {
@@ -155,6 +164,8 @@ pub fn decide(converter: Converter, lines: [Text]) -> List<Decision> {
       decisions.push(:hold(:too_long(new.name.size)))
     } else if proposal.decision is :rename(_) and folder_in(lines[at]).has_controls() {
       decisions.push(:hold(:unprintable_folder))
+    } else if proposal.decision is :rename(new) and is_onto_folder(shown, lines[at], new.name) {
+      decisions.push(:hold(:onto_folder(new.name)))
     } else {
       decisions.push(proposal.decision)
     }
@@ -166,6 +177,10 @@ pub fn decide(converter: Converter, lines: [Text]) -> List<Decision> {
 // The drive has already taken a name that stays the same, whatever its length.
 fn is_too_long(old_name: Str, new_name: Str) -> Bool {
   new_name.size > max_name_bytes and new_name != old_name
+}
+
+pub fn is_onto_folder(shown: Folders, line: Str, new_name: Str) -> Bool {
+  new_name != name_in(line) and shown.has(folder_in(line), new_name)
 }
 
 // What would happen to a clip if it were the only one.

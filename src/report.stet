@@ -3,8 +3,9 @@ import printf { replace_control_chars }
 import ./convention { is_file_name }
 import ./converter { Converter }
 import ./field { Fields, as_list_item }
+import ./folders { Folders }
 import ./listing { folder_in, name_in }
-import ./plan { Obstacle, file_key, taken_key }
+import ./plan { Obstacle, file_key, is_onto_folder, taken_key }
 import ./wording
 
 pub type Action = rename | keep | hold
@@ -85,12 +86,13 @@ pub fn rows(converter: Converter, lines: [Text]) -> List<Row> {
   }
 
   // A clip that can be converted is only held if it would be renamed to something too long, if its
-  // folder can't be printed, or if another has or would get its new name.
+  // folder can't be printed, or if a folder has its new name, or another clip has or would get it.
   claim every at, row in result {
     if row.action == :hold {
       if converter.convert(row.old_name) returns new {
         (new.name.size > 255 and new.name != row.old_name)
           or row.folder.has_controls()
+          or is_onto_folder(Folders(lines), lines[at], new.name)
           or any other_at, other in lines {
             other_at != at
               and (taken_key(other) == file_key(new.name)
@@ -151,6 +153,7 @@ fn explain(converter: Converter, lines: [Text], at: Size, obstacle: Obstacle) ->
     :too_long(byte_count) =>
       "the new name has {byte_count} bytes, and {plan.max_name_bytes} is the most"
     :unprintable_folder => "its folder has a control character"
+    :onto_folder(new_name) => "{new_name} would clash with a folder of that name"
   }
 }
 
