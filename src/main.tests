@@ -362,6 +362,8 @@ test "gaining an extension counts as a change, and recasing one doesn't" with sc
   })
 }
 
+fn without_tabs(line: Str) -> Text { line.replace("\t", "\u{fffd}") }
+
 // Whether the note gives the model's reason for holding the clip.
 fn is_reason(note: Str, names: [Text], at: Size, outcome: Outcome) -> Bool {
   match outcome {
@@ -372,10 +374,12 @@ fn is_reason(note: Str, names: [Text], at: Size, outcome: Outcome) -> Bool {
     :unwritable(:does_not_fit(name, value)) => note.starts_with("{name}={value} doesn't fit: ")
     :not_a_file_name(name) => note == "\"{name}\" can't be a file's name"
     :too_long(byte_count) => note == "the new name has {byte_count} bytes, and 255 is the most"
+    :unprintable_folder => note == "its folder has a control character"
+    :onto_folder(new_name) => note == "{new_name} would clash with a folder of that name"
     :clash(new_name, rivals) => rivals.any(rival => if names[rival] == names[at] {
       note == "it's listed more than once"
     } else {
-      note == "{new_name} would clash with the clip {names[rival]}"
+      note == "{new_name} would clash with the clip {without_tabs(names[rival])}"
     })
   }
 }
@@ -396,7 +400,8 @@ fn expect_plan(printed: CommandResult, names: [Text], outcomes: [Outcome], unmat
   for at, outcome in outcomes {
     :named(new_name, lost, gains) = outcome else {
       held += 1
-      expect lines[at].strip_prefix("hold\t{names[at]}\t\t")?.strip_suffix(fourth_tab) is some(note)
+      start = "hold\t{without_tabs(names[at])}\t\t"
+      expect lines[at].strip_prefix(start)?.strip_suffix(fourth_tab) is some(note)
         and is_reason(note, names, at, outcome)
       continue
     }
@@ -404,11 +409,13 @@ fn expect_plan(printed: CommandResult, names: [Text], outcomes: [Outcome], unmat
     // The model's fields are in the order of their names.
     losses = lost.keys().sorted().map(key => "{key}={lost[key]}").join(", ")
     note = if lost.is_empty() { "" } else { "loses {losses}" }
-    action = if new_name == names[at] { "keep" } else { "rename" }
-    expect lines[at] == "{action}\t{names[at]}\t{new_name}\t{note}{fourth_tab}{gains.join(", ")}"
+    (folder, old_name) = model.folder_and_name(names[at])
+    action = if new_name == old_name { "keep" } else { "rename" }
+    expect lines[at]
+      == "{action}\t{names[at]}\t{folder}{new_name}\t{note}{fourth_tab}{gains.join(", ")}"
     if action == "keep" { kept += 1 } else { renamed += 1 }
     if not lost.is_empty() { losing += 1 }
-    if model.extension(new_name) != model.extension(names[at]) { relabeled += 1 }
+    if model.extension(new_name) != model.extension(old_name) { relabeled += 1 }
   }
 
   var totals =
@@ -469,14 +476,42 @@ fn TitledClip.outcome_alone(self) -> Outcome {
   :named(title, if @has_take { Map.of_pairs([("take", "1")]) } else { Map() }, [])
 }
 
-test "a plan holds just the clips that a drive would have trouble with" (clips: List<TitledClip>)
-    with scenarios {
+fn plan_titles(lines: [Text]) -> CommandResult {
   title_field = "\nfield title text 1+ a A É e \u{301} . space \u{a0} \u{200b}"
   from = `name {title}[_{take}]` + title_field + "\nfield take number 1"
+  run_plan(from, `name {title}` + title_field, lines.join("\n"))
+}
+
+test "a plan holds just the clips that a drive would have trouble with" (clips: List<TitledClip>)
+    with scenarios {
   names = clips.map(clip => clip.name())
   with_tool(() => {
-    printed = run_plan(from, `name {title}` + title_field, names.join("\n"))
+    printed = plan_titles(names)
     expect_plan(printed, names, model.in_one_folder(names, clips.map(clip => clip.outcome_alone())))
+  })
+}
+
+// Folders made of these are often one folder under two spellings, or have a clip's new name.
+table FolderPart | text: Str {
+  nothing        | ""
+  here           | "."
+  parent         | ".."
+  letter         | "a"
+  dotted_capital | "A."
+  accent         | "e\u{301}"
+  like_a_clip    | "a_1"
+  tab            | "a\tb"
+}
+
+data FiledClip { parts: List<FolderPart>, clip: TitledClip } where parts.size <= 3
+
+fn FiledClip.line(self) -> Text { @parts.map(part => "{part.text}/").join("") + @clip.name() }
+
+test "a printed plan with folders is the model's" (clips: List<FiledClip>) with scenarios {
+  lines = clips.map(filed => filed.line())
+  alone = clips.map(filed => filed.clip.outcome_alone())
+  with_tool(() => {
+    expect_plan(plan_titles(lines), lines, model.in_their_folders(lines, alone))
   })
 }
 

@@ -278,6 +278,8 @@ pub type Outcome =
   | not_a_file_name(Text)
   | clash(new_name: Text, rivals: List<Size>)
   | too_long(byte_count: Size)
+  | unprintable_folder
+  | onto_folder(new_name: Text)
 
 fn outcome_alone(from: Design, to: Design, name: Str) -> Outcome {
   [fields] = from.readings(name) else return :unreadable
@@ -302,6 +304,40 @@ pub fn in_one_folder(names: [Text], alone: [Outcome]) -> List<Outcome> {
 
     if not rivals.is_empty() { return :clash(wanted, rivals) }
     if wanted == names[at] or wanted.size <= 255 { alone[at] } else { :too_long(wanted.size) }
+  })
+}
+
+pub fn folder_and_name(line: Str) -> (Text, Text) {
+  parts = line.split('/').list()
+  (parts[..parts.size - 1].map(part => "{part}/").join(""), copy parts[parts.size - 1])
+}
+
+// Where following the folder leads, from a working folder that's too deep for a test to climb out
+// of. A drive's top is that deep too.
+fn destination(folder: Str) -> List<Text> {
+  var place = List<Text>.filled(9, if folder.starts_with("/") { "top" } else { "working" })
+  for part in folder.split('/') {
+    if part == ".." {
+      _ = place.pop()
+    } else if part is not ("" | ".") {
+      place.push(on_drive(part))
+    }
+  }
+
+  place
+}
+
+// What happens to each line of a list. Names clash as they would if they were all in one folder.
+pub fn in_their_folders(lines: [Text], alone: [Outcome]) -> List<Outcome> {
+  clips = lines.map(line => folder_and_name(line))
+  together = in_one_folder(clips.map(clip => copy clip.1), alone)
+  List.filled_by(lines.size, at => {
+    :named(wanted, _, _) = together[at] else return together[at]
+    (own_folder, name) = clips[at]
+    if own_folder.has('\t') { return :unprintable_folder }
+    place = destination("{own_folder}{wanted}")
+    is_folder = clips.any(other => destination(other.0).first_items(place.size) == place)
+    if is_folder and wanted != name { :onto_folder(wanted) } else { together[at] }
   })
 }
 
@@ -343,6 +379,7 @@ test "a plan renames every clip that can be, and no other" (
       :unreadable => expect decision is :hold(:unreadable(_))
       :unwritable(problem) => expect decision == :hold(:unwritable(problem))
       :discrepancy(_) => panic("there's no log")
+      :unprintable_folder | :onto_folder(_) => panic("there are no folders")
       :not_a_file_name(_) | :too_long(_) => panic("no design's name is all dots, or long")
       :clash(new_name, rivals) =>
         expect rivals.any(rival => decision == :hold(:clash(new_name, rival)))
