@@ -503,16 +503,33 @@ table FolderPart | text: Str {
   tab            | "a\tb"
 }
 
-data FiledClip { parts: List<FolderPart>, clip: TitledClip } where parts.size <= 3
+type FolderParts = List<FolderPart> where it.size <= 3
+
+data FiledClip { parts: FolderParts, clip: TitledClip }
 
 fn FiledClip.line(self) -> Text { @parts.map(part => "{part.text}/").join("") + @clip.name() }
 
-test "a printed plan with folders is the model's" (clips: List<FiledClip>) with scenarios {
+fn expect_models_plan_with_folders(clips: [FiledClip]) {
   lines = clips.map(filed => filed.line())
   alone = clips.map(filed => filed.clip.outcome_alone())
-  with_tool(() => {
-    expect_plan(plan_titles(lines), lines, model.in_their_folders(lines, alone))
-  })
+  with_tool(() => expect_plan(plan_titles(lines), lines, model.in_their_folders(lines, alone)))
+}
+
+test "a printed plan with folders is the model's" (clips: List<FiledClip>) with scenarios {
+  expect_models_plan_with_folders(clips)
+}
+
+// In a drawn list, a clip's new name is seldom a folder's and no other clip's.
+test "a printed plan is the model's, if a folder may have a clip's new name" (
+  own: FolderParts,
+  other: FolderParts,
+) with scenarios {
+  renamed = TitledClip { pieces: [:letter], has_take: true }
+  bystander = TitledClip { pieces: [:accented_capital], has_take: false }
+  expect_models_plan_with_folders([
+    FiledClip { parts: own, clip: renamed },
+    FiledClip { parts: other, clip: bystander },
+  ])
 }
 
 test "a list may have a byte-order mark, CR LF and empty lines" with scenarios {
