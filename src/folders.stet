@@ -6,8 +6,13 @@ import ./plan { file_key }
 pub type Folders { keys: List<Text> }
 
 pub fn Folders.new(lines: [Text]) -> Folders {
+  // So folders hold up no clip in a list that has none.
+  claim if lines.all(line => not line.has('/')) { result.keys.is_empty() }
+
   var listed = Set<Text>()
   for line in lines {
+    invariant if lines.all(each => not each.has('/')) { listed.is_empty() }
+
     folder = folder_in(line)
     if not folder.is_empty() { listed.add(folder) }
   }
@@ -17,6 +22,8 @@ pub fn Folders.new(lines: [Text]) -> Folders {
 
 // Whether the list shows a folder with this name, inside `parent`.
 pub fn Folders.has(self, parent: Str, name: Str) -> Bool {
+  claim if @keys.is_empty() { not result }
+
   if @keys.is_empty() { return false }
   wanted = folder_key("{parent}{name}/")
   @keys.get(@keys.partition_point(key => key < wanted)) is some(next) and next.starts_with(wanted)

@@ -57,6 +57,8 @@ spec fn has_stem(name: [Char], stem: [Char]) -> Bool {
 
 // The key of the name that a listed clip has now. A line that ends in `/` takes up no name.
 pub fn taken_key(line: Str) -> Text? {
+  claim if name_in(line) == "" { result is none } else { result == file_key(name_in(line)) }
+
   name = name_in(line)
   if name.is_empty() { none } else { file_key(name) }
 }
@@ -98,6 +100,14 @@ pub fn decide(converter: Converter, lines: [Text]) -> List<Decision> {
   // A name of more than 255 bytes may be kept, but is never given out.
   claim every at, decision in result {
     if decision is :rename(new) { new.name == name_in(lines[at]) or new.name.size <= 255 }
+  }
+
+  // A clip that isn't held has a folder that can be printed, and isn't renamed onto another.
+  claim every at, decision in result {
+    if decision is :rename(new) {
+      not folder_in(lines[at]).has_controls()
+        and not is_onto_folder(Folders(lines), lines[at], new.name)
+    }
   }
 
   // A clip is only held if it can't be converted, if another has or would get its new name, or
@@ -153,7 +163,10 @@ pub fn decide(converter: Converter, lines: [Text]) -> List<Decision> {
       } else {
         identical(decision, proposals[done].decision)
           and if decision is :rename(new) {
-            rivals[done] is none and not is_too_long(name_in(lines[done]), new.name)
+            rivals[done] is none
+              and not is_too_long(name_in(lines[done]), new.name)
+              and not folder_in(lines[done]).has_controls()
+              and not is_onto_folder(shown, lines[done], new.name)
           }
       }
     }

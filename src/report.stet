@@ -5,7 +5,7 @@ import ./converter { Converter }
 import ./field { Fields, as_list_item }
 import ./folders { Folders }
 import ./listing { folder_in, name_in }
-import ./plan { Obstacle, file_key, is_onto_folder, taken_key }
+import ./plan { Obstacle, file_key, taken_key }
 import ./wording
 
 pub type Action = rename | keep | hold
@@ -80,6 +80,15 @@ pub fn rows(converter: Converter, lines: [Text]) -> List<Row> {
     if row.action != :hold { is_file_name(row.old_name) and is_file_name(row.new_name) }
   }
 
+  // Their folders are printed as they were listed, and no new name is that of a folder there.
+  claim every row in result {
+    if row.action != :hold { printed_folder(row.folder) == row.folder }
+  }
+
+  claim every row in result {
+    if row.action == :rename { not Folders(lines).has(row.folder, row.new_name) }
+  }
+
   // Nor does a drive refuse one of the renames for its length.
   claim every row in result {
     if row.action == :rename { row.new_name.size <= 255 }
@@ -92,7 +101,7 @@ pub fn rows(converter: Converter, lines: [Text]) -> List<Row> {
       if converter.convert(row.old_name) returns new {
         (new.name.size > 255 and new.name != row.old_name)
           or row.folder.has_controls()
-          or is_onto_folder(Folders(lines), lines[at], new.name)
+          or (new.name != row.old_name and Folders(lines).has(row.folder, new.name))
           or any other_at, other in lines {
             other_at != at
               and (taken_key(other) == file_key(new.name)
@@ -175,6 +184,9 @@ pub fn Row.line(self) -> Text {
 // `mv` needs the folder just as it was listed, even with a direction mark. One with a control
 // character can't be printed that way, so its clips are held.
 fn printed_folder(folder: Str) -> Text {
+  claim folder.has_controls() or result == folder
+  claim not result.has('\t') and not result.has('\n')
+
   if folder.has_controls() { replace_control_chars(folder) } else { folder }
 }
 
