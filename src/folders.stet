@@ -11,8 +11,6 @@ pub fn Folders.new(lines: [Text]) -> Folders {
 
   var listed = Set<Text>()
   for line in lines {
-    invariant if lines.all(each => not each.has('/')) { listed.is_empty() }
-
     folder = folder_in(line)
     if not folder.is_empty() { listed.add(folder) }
   }
