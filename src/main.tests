@@ -962,3 +962,31 @@ test "a clip isn't given the name of a folder beside it" with scenarios {
       """
   })
 }
+
+const original: Str = embed "../examples/original.clips"
+
+test "a no-break space after a heading doesn't give a clip another camera's row" with scenarios {
+  log = "Camera\u{a0},Reel,Clip,Scene,Take,Notes\nB,1,2,12,3,\n"
+  with_tool(() => {
+    expect run_logged_plan(original, editorial, log, "A001C002.mov\n") == CommandResult {
+      exit_code: 1,
+      stdout: "hold\tA001C002.mov\t\tit isn't in the log\t\n",
+      stderr: "0 to rename, 0 to keep, 1 to hold; 0 would lose information; "
+        + "1 unmatched in the log\n",
+    }
+  })
+}
+
+test "a plan warns if an ignored column may have been meant as a key" with scenarios {
+  log = "Roll,Cam,Clip,Scene,Take,,\"Notes, sound\"\n1,B,2,12,3,,\n"
+  with_tool(() => {
+    expect run_logged_plan(original, editorial, log, "B001C002.mov\n") == CommandResult {
+      stdout: "rename\tB001C002.mov\tHL-012-3B.mov\tloses reel=1, clip=2\tscene=12, take=3\n",
+      stderr: """
+        the log has no column for camera, reel; ignoring Roll, Cam, "Notes, sound"
+        1 to rename, 0 to keep, 0 to hold; 1 would lose information
+
+        """,
+    }
+  })
+}
