@@ -1,4 +1,5 @@
 // Short ways to write patterns and fields in tests.
+import unicode
 import ./code_table { CodeTable }
 import ./field { Field, Fields }
 import ./matcher { CharRange, Length }
@@ -34,4 +35,15 @@ pub fn sample_fields(text: Str) -> Fields {
   }
 
   fields
+}
+
+// Each character that has a Unicode property, such as "White_Space".
+pub fn chars_with(property: Str) -> List<Char> {
+  ranges = unicode.property_ranges(property) else panic("no property is called {property}")
+  var chars = List<Char>()
+  for range in ranges.chunks(2) {
+    for code in range[0]..=range[1] { chars.push(Char.of(u32(code)) else panic("not a character")) }
+  }
+
+  chars
 }

@@ -1,5 +1,5 @@
 import ./description
-import ./helpers { sample_pattern }
+import ./helpers { chars_with, sample_pattern }
 
 fn sample_log(contents: [u8]) -> ShotLog {
   parse(contents, sample_pattern(`{camera}{reel}[T{take}]`), sample_pattern(`{scene}{shot}{title}`))
@@ -14,6 +14,13 @@ test "a column is a key, holds values or is ignored" {
   expect log.key_names == ["reel"]
   expect log.value_names == ["take", "scene"]
   expect listed_rows(log) == ["2: take=1, reel=2, scene=3"]
+}
+
+test "a heading loses every space and invisible character at its ends, and none inside" {
+  for char in chars_with("White_Space") + chars_with("Default_Ignorable_Code_Point") {
+    log = sample_log("reel,\"{char} {char}Camera{char}\",\"ta{char}ke\"")
+    expect log.key_names == ["reel", "camera"] and log.value_names.is_empty()
+  }
 }
 
 test "empty rows are skipped, and the others have the line on which they begin" {

@@ -25,11 +25,11 @@ type Choice = Int where 0 <= it < 5
 // Each column's choice of cells as they're saved, and the values that those stand for.
 table Column  | heading: Str | cells: Str                  | values: Str {
   camera      | "Camera"     | `A|" A"|A |B|`              | "A|A|A|B|"
-  clip        | " clip"      | "1|001|2|02|"               | "1|1|2|2|"
+  clip        | "clip"       | "1|001|2|02|"               | "1|1|2|2|"
   take_number | "TAKE"       | "|1|01|2|0x"                | "|1|1|2|0x"
-  unit        | `"unit"`     | `| |""|1|01`                | "|||1|01"
+  unit        | "unit"       | `| |""|1|01`                | "|||1|01"
   scene       | "scene"      | "1|02|00|010|"              | "1|2|0|10|"
-  shot        | "Shot "      | `||wide|"wide, held"|W`     | "||wide|wide, held|W"
+  shot        | "Shot"       | `||wide|"wide, held"|W`     | "||wide|wide, held|W"
   notes       | ""           | "|ok|\"a\nb\"|\"a,\"\"\"|1" | "|ok|a\nb|a,\"|1"
 }
 
@@ -39,22 +39,66 @@ fn Column.field(self) -> Str {
 
 fn Column.is_key(self) -> Bool { self is :camera | :clip }
 
+// A heading that names no field, and how a warning shows it.
+table mistaken_heading(column: Column) -> (Str, Str) {
+  :camera      => ("Cam", "Cam")
+  :clip        => ("cl\u{200b}ip", "cl\u{200b}ip")
+  :take_number => ("Take, circled", `"Take, circled"`)
+  :unit        => (`"unit"`, `"\"unit\""`)
+  :scene       => ("scenes", "scenes")
+  :shot        => ("Shot\tsize", "Shot\u{fffd}size")
+  :notes       => ("Sound notes", "Sound notes")
+}
+
+// What may be at a heading's ends, and make no difference.
+table Margin     | text: Str {
+  nothing        | ""
+  space          | " "
+  no_break_space | "\u{a0}"
+  invisible      | "\u{feff}"
+  mixed          | "\u{200b} \t\u{200f}\u{3000}"
+}
+
+fn as_cell(text: Str) -> Text {
+  if text.has(',') or text.has('"') or text.has('\t') {
+    `"` + text.replace(`"`, `""`) + `"`
+  } else {
+    text
+  }
+}
+
 fn chosen(choices: Str, choice: Choice) -> Text { choices.split('|').list()[choice] }
 
 pub data Entry { choices: [Choice; 7], follows_gap: Bool }
 
 fn Entry.value(self, column: Column) -> Text { chosen(column.values, @choices[Int(column)]) }
 
-pub data Sheet { ranks: [u8; 7], dropped: List<Column>, entries: List<Entry>, is_crlf: Bool }
-  where dropped.size <= 2, entries.size <= 6
+pub data Sheet {
+  ranks: [u8; 7],
+  dropped: List<Column>,
+  mistaken: List<Column>,
+  margins: [Margin; 2],
+  entries: List<Entry>,
+  is_crlf: Bool,
+} where dropped.size <= 2, mistaken.size <= 2, entries.size <= 6
 
 fn Sheet.columns(self) -> List<Column> {
   Column.all.filter(column => not @dropped.has(column)).sorted_by(column => @ranks[Int(column)])
 }
 
+// The columns whose headings name fields.
+fn Sheet.named_columns(self) -> List<Column> {
+  @columns().filter(column => column != :notes and not @mistaken.has(column))
+}
+
+fn Sheet.heading(self, column: Column) -> Text {
+  words = if @mistaken.has(column) { mistaken_heading(column).0 } else { column.heading }
+  as_cell("{@margins[0].text}{words}{@margins[1].text}")
+}
+
 // The headings, the first `count` rows, and any gap that's before the next.
 fn Sheet.saved_up_to(self, count: Size) -> Text {
-  var text = @columns().map(column => column.heading).join(",") + "\n"
+  var text = @columns().map(column => @heading(column)).join(",") + "\n"
   for at, entry in @entries {
     if entry.follows_gap { text += "\n, ,\n" }
     if at == count { break }
@@ -71,8 +115,17 @@ fn Sheet.line_of(self, row: Size) -> Int { @saved_up_to(row).count("\n") + 1 }
 
 // The exit code, if there's to be no plan.
 pub fn Sheet.refusal(self) -> u8? {
-  if not @columns().any(column => column.is_key()) { return 2 }
-  if @dropped.has(:scene) { 1 } else { none }
+  if not @named_columns().any(column => column.is_key()) { return 2 }
+  if @named_columns().has(:scene) { none } else { 1 }
+}
+
+// What standard error has before the totals.
+pub fn Sheet.warning(self) -> Text {
+  missing = Column.all.filter(column => column.is_key() and not @named_columns().has(column))
+  ignored = @columns().filter(column => @mistaken.has(column))
+  if missing.is_empty() or ignored.is_empty() { return "" }
+  "the log has no column for {missing.map(column => column.name).join(", ")}; "
+    + "ignoring {ignored.map(column => mistaken_heading(column).1).join(", ")}\n"
 }
 
 pub data Footage { choices: [Choice; 4] }
@@ -100,7 +153,8 @@ fn marked(mark: Str, value: Str) -> Text {
 
 fn Sheet.is_for(self, entry: Entry, clip: Footage) -> Bool {
   clip.is_readable()
-    and @columns().all(column => not column.is_key() or entry.value(column) == clip.value(column))
+    and @named_columns()
+      .all(column => not column.is_key() or entry.value(column) == clip.value(column))
 }
 
 pub fn Sheet.unmatched(self, clips: [Footage]) -> Int {
@@ -116,15 +170,14 @@ pub fn Sheet.outcome_alone(self, clip: Footage) -> Outcome {
     else return :discrepancy("it isn't in the log")
   row = @entries[first]
   for at, entry in @entries {
-    if @is_for(entry, clip) and @columns().any(column => {
-      column != :notes and entry.value(column) != row.value(column)
-    }) {
+    if @is_for(entry, clip)
+        and @named_columns().any(column => entry.value(column) != row.value(column)) {
       return :discrepancy("log lines {@line_of(first)} and {@line_of(at)} disagree")
     }
   }
 
   var values = Map.of(Column.all, column => (column, clip.value(column)))
-  for column in @columns().filter(each => row.value(each) != "") {
+  for column in @named_columns().filter(each => row.value(each) != "") {
     if values[column] != "" and values[column] != row.value(column) {
       name = column.field()
       return :discrepancy(

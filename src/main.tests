@@ -391,7 +391,13 @@ fn expect_models_plan(from: Design, to: Design, picks: [Pick]) {
 }
 
 // `unmatched` is none for a plan without a log.
-fn expect_plan(printed: CommandResult, names: [Text], outcomes: [Outcome], unmatched: Int? = none) {
+fn expect_plan(
+  printed: CommandResult,
+  names: [Text],
+  outcomes: [Outcome],
+  unmatched: Int? = none,
+  warning: Str = "",
+) {
   fourth_tab = if unmatched is none { "" } else { "\t" }
   lines = printed.stdout.lines()
   expect lines.size == names.size
@@ -422,7 +428,7 @@ fn expect_plan(printed: CommandResult, names: [Text], outcomes: [Outcome], unmat
     "{renamed} to rename, {kept} to keep, {held} to hold; {losing} would lose information"
   if relabeled > 0 { totals += "; {relabeled} would change extension" }
   if unmatched is some(count) and count > 0 { totals += "; {count} unmatched in the log" }
-  expect printed.stderr == "{totals}\n"
+  expect printed.stderr == "{warning}{totals}\n"
   expect printed.exit_code == u8(held > 0)
 }
 
@@ -777,7 +783,7 @@ test "a printed plan with a log is the model's" (sheet: Sheet, clips: List<Foota
       expect printed.exit_code == exit_code and printed.stdout == ""
     } else {
       outcomes = model.in_one_folder(names, clips.map(clip => sheet.outcome_alone(clip)))
-      expect_plan(printed, names, outcomes, sheet.unmatched(clips))
+      expect_plan(printed, names, outcomes, sheet.unmatched(clips), sheet.warning())
     }
   })
 }
