@@ -60,8 +60,11 @@
   read back as `reel=7`. Digits whose zeros matter, such as a date, should be a `text` field.
 - Only a log may pad a number, and only a cell of nothing but digits counts as padded. So `012A`
   stays `012A`.
-- The spaces that a log's cell loses are plain ones, and not tabs, line breaks or no-break spaces.
+- The spaces that a logged value loses are plain ones, and not tabs, line breaks or no-break spaces.
   In a quoted cell they go inside the quotes. Anything outside them isn't CSV.
+- The warning on a log shows each ignored heading in its own case, without the spaces and invisible
+  characters at its ends. One that has nothing else is empty. A control character can't break the
+  warning's line, since it's shown as it would be in a lost value.
 - A log's row of empty cells is skipped however many it has, even above the headings.
 - A logged value is only checked against its field if a new name uses it. A row with an empty key,
   or a key that no name could have, belongs to no clip.

@@ -1,5 +1,6 @@
 // Reads a shot log from CSV. The two conventions decide what each column means.
 import csv
+import unicode
 import ./field { Field, Fields }
 import ./pattern { Pattern, required_fields }
 import ./shot_log { LogRow, ShotLog }
@@ -35,7 +36,8 @@ pub fn parse(contents: [u8], source: Pattern, target: Pattern) -> ShotLog {
     rows.push(LogRow { line: input.line, fields: fields_in(cells, columns) })
   }
 
-  ShotLog(key_names, names.filter(name => not possible_keys.has(name)), rows)
+  value_names = names.filter(name => not possible_keys.has(name))
+  ShotLog(key_names, value_names, rows, ignored_headings(headings, names))
 }
 
 fn as_text(contents: [u8]) -> Str {
@@ -58,10 +60,22 @@ fn next_row(edit input: csv.Reader) -> List<Text>? {
   }
 }
 
+fn as_heading(cell: Str) -> Str {
+  unicode.trim_where(cell, char => char.is_space() or unicode.is_default_ignorable(char))
+}
+
+// The name of the field that a heading would stand for.
+fn name_in_heading(cell: Str) -> Text { as_heading(cell).lower_ascii() }
+
+fn ignored_headings(headings: [Text], names: [Text]) -> List<Text> {
+  ignored = headings.filter(heading => not names.has(name_in_heading(heading)))
+  ignored.map(heading => copy as_heading(heading)).filter(heading => not heading.is_empty())
+}
+
 fn find_columns(headings: [Text], line: Int, source: Pattern, target: Pattern) -> List<Column> {
   var columns = List<Column>()
   for position, heading in headings {
-    name = heading.lower_ascii()
+    name = name_in_heading(heading)
     found = (source.field_called(name) else target.field_called(name)) else continue
     if columns.any(column => column.field.name == name) {
       fail BadLog { line, message: "there are two columns for {name}" }

@@ -142,6 +142,7 @@ fn print_plan(connection: Converter, listed: [Text]) -> u8 {
 
   rows = report.rows(connection, listed)
   print_lines(rows.map(row => row.line()))
+  if report.log_warning(connection) is some(warning) { io.print_error(warning) }
   io.print_error(report.summary(rows, connection.count_unmatched(listed)))
   if rows.any(row => row.action == :hold) { exit_refused } else { 0 }
 }

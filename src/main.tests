@@ -620,7 +620,8 @@ test "clips are named from a log as a spreadsheet saves it, and may share a row"
         + "rename\tA001C002.xml\tHL_012-03_A_CU.xml\tloses reel=1, clip=2\t{close}\n"
         + "rename\tA001C003.mxf\tHL_012-04_A_WH.mxf\tloses reel=1, clip=3\t{wide}\n"
         + "rename\tB001C002.mxf\tHL_012-03_B.mxf\tloses reel=1, clip=2\tscene=12, take=3\n",
-      stderr: "4 to rename, 0 to keep, 0 to hold; 4 would lose information\n",
+      stderr: "the log has no column for ext; ignoring Notes, Notes\n"
+        + "4 to rename, 0 to keep, 0 to hold; 4 would lose information\n",
     }
 
     scenarios.write_file("card.txt", list)
@@ -994,5 +995,17 @@ test "a plan warns if an ignored column may have been meant as a key" with scena
 
         """,
     }
+  })
+}
+
+test "a warning is one line, with the fields in the name's order and every heading" with scenarios {
+  from = original.replace(`{camera}{reel}`, `{reel}{camera}`)
+  log = "Clip,\"Camera\nletter\",Scene,Take,Notes,Notes\n"
+  with_tool(() => {
+    expect run_logged_plan(from, editorial, log, "").stderr == """
+      the log has no column for reel, camera; ignoring Camera\u{fffd}letter, Notes, Notes
+      0 to rename, 0 to keep, 0 to hold; 0 would lose information
+
+      """
   })
 }

@@ -5,6 +5,7 @@ import ./converter { Converter }
 import ./field { Fields, as_list_item }
 import ./folders { Folders }
 import ./listing { folder_in, name_in }
+import ./pattern { required_fields }
 import ./plan { Obstacle, file_key, taken_key }
 import ./wording
 
@@ -188,6 +189,16 @@ fn printed_folder(folder: Str) -> Text {
   claim not result.has('\t') and not result.has('\n')
 
   if folder.has_controls() { replace_control_chars(folder) } else { folder }
+}
+
+// If an ignored column was meant as a key, then a clip may have been given another clip's row.
+pub fn log_warning(converter: Converter) -> Text? {
+  log = try converter.log
+  steps = converter.source.pattern.steps
+  missing = required_fields(steps, 0, steps.size).filter(name => not log.key_names.has(name))
+  if missing.is_empty() or log.ignored_headings.is_empty() { return none }
+  ignored = log.ignored_headings.map(heading => as_list_item(heading)).join(", ")
+  "the log has no column for {missing.join(", ")}; ignoring {replace_control_chars(ignored)}"
 }
 
 pub fn summary(all_rows: [Row], unmatched: Int) -> Text {
