@@ -1009,3 +1009,29 @@ test "a warning is one line, with the fields in the name's order and every headi
       """
   })
 }
+
+test "joined logs can't swap scene and take" with scenarios {
+  log = "Camera,Reel,Clip,Scene,Take\nA,1,2,12,3\nCamera,Reel,Clip,Take,Scene\nA,1,3,4,12\n"
+  with_tool(() => {
+    expect run_logged_plan(original, editorial, log, "A001C002.mov\nA001C003.mov\n")
+      == failure(2, "day.csv:3: these headings differ from those on line 1")
+  })
+}
+
+test "joined logs are read as one if their fields are in the same columns" with scenarios {
+  log = "Camera\u{a0},Reel,Clip,Scene,Take,Notes\nB,1,2,12,3,camera\n"
+    + "\u{feff}CAMERA,reel,Clip,Scene,Take,Remarks\nA,1,3,12,4,\n"
+  list = "A001C002.mov\nB001C002.mov\nA001C003.mov\n"
+  with_tool(() => {
+    expect run_logged_plan(original, editorial, log, list) == CommandResult {
+      exit_code: 1,
+      stdout: """
+        hold\tA001C002.mov\t\tit isn't in the log\t
+        rename\tB001C002.mov\tHL-012-3B.mov\tloses reel=1, clip=2\tscene=12, take=3
+        rename\tA001C003.mov\tHL-012-4A.mov\tloses reel=1, clip=3\tscene=12, take=4
+
+        """,
+      stderr: "2 to rename, 0 to keep, 1 to hold; 2 would lose information\n",
+    }
+  })
+}
