@@ -49,6 +49,8 @@ test "a log that can't be used is refused, with the bad row's line" {
     ("take,scene\n1,2", 1, "there's no key: expected a column for camera or reel"),
     ("\nreel,Scene,scene ", 2, "there are two columns for scene"),
     ("reel,scene,\n1,2,\n\n3,4", 4, "expected 3 cells, but got 2"),
+    ("reel,scene,notes\nreel,scene", 2, "expected 3 cells, but got 2"),
+    ("\nreel,scene\n\nscene,reel", 4, "these headings differ from those on line 2"),
     ("reel\n\"1\n\",", 2, "expected 1 cell, but got 2"),
     ("reel,notes\n\"1\n\",\"a\n2,b", 2, "a quote isn't closed"),
     ("reel,notes\n1, \"a\"", 2, "an unquoted cell contains a quote"),
@@ -67,5 +69,40 @@ test "a log that's empty or isn't UTF-8 is refused" {
   expect sample_log(concat(["reel,notes\n1,é\n2,", [0xe9]])) fails BadLog {
     line: 3,
     message: "the line isn't UTF-8",
+  }
+}
+
+// A key, a field of each convention that holds values, and two headings that name no field.
+table Heading | text: Str             | field: Str {
+  reel        | "Reel"                | "reel"
+  take_number | "TAKE"                | "take"
+  scene       | "scene"               | "scene"
+  padded      | "\u{feff}Scene\u{a0}" | "scene"
+  notes       | "Notes"               | ""
+  blank       | ""                    | ""
+}
+
+// A log of one row, whose cells say which field they were typed under.
+fn labeled_log(headings: [Heading]) -> Text {
+  headings.map(heading => heading.text).join(",")
+    + "\n"
+    + headings.map(heading => "a {heading.field}").join(",")
+    + "\n"
+}
+
+test "each value of joined logs is read under its own heading, or else they're refused" {
+  first: List<Heading> =
+    each([:reel, :scene, :take_number], [:notes, :reel, :scene], [:reel, :notes, :blank])
+  second = [each(Heading.all), each(Heading.all), each(Heading.all)]
+  joined = labeled_log(first) + labeled_log(first) + labeled_log(second)
+  fields = second.map(heading => heading.field)
+  if Set.of(fields.filter(name => name != "").map(name => copy name)).size < 2 {
+    expect sample_log(joined).rows.last_items(2).map(row => row.line) == [5, 6]
+  } else if fields == first.map(heading => heading.field) {
+    rows = sample_log(joined).rows
+    expect rows.map(row => row.line) == [2, 4, 6]
+    expect rows.all(row => row.fields.all((name, value) => value == "a {name}"))
+  } else {
+    expect sample_log(joined) fails BadLog { line: 5, .. }
   }
 }
