@@ -29,6 +29,7 @@
     The one exception is a folder with a control character (see above).
 11. A clip's folder is printed as I listed it, and is the same before and after its rename.
 12. A list with no `/` in it gets the plan that it did before lines could have folders.
+13. A log's values are never read under headings that a later row of headings contradicts.
 
 ## Other rules
 - If several clips would get one name, all of them are held. A name that's listed twice counts as
@@ -65,6 +66,8 @@
 - The warning on a log shows each ignored heading in its own case, without the spaces and invisible
   characters at its ends. One that has nothing else is empty. A control character can't break the
   warning's line, since it's shown as it would be in a lost value.
+- A later row of headings that's skipped adds nothing to that warning. A byte-order mark may begin
+  such a row, but not before a quote, where it isn't CSV.
 - A log's row of empty cells is skipped however many it has, even above the headings.
 - A logged value is only checked against its field if a new name uses it. A row with an empty key,
   or a key that no name could have, belongs to no clip.

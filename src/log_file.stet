@@ -13,17 +13,20 @@ data Column { position: Size, field: Field }
 pub fn parse(contents: [u8], source: Pattern, target: Pattern) -> ShotLog {
   var input = csv.reader(as_text(contents), ',')
   headings = next_row(edit input) else fail BadLog { line: none, message: "there are no headings" }
-  columns = find_columns(headings, input.line, source, target)
+  first_line = input.line
+  columns = find_columns(headings, first_line, source, target)
   names = columns.map(column => copy column.field.name)
   possible_keys = required_fields(source.steps, 0, source.steps.size)
   key_names = names.filter(name => possible_keys.has(name))
   if key_names.is_empty() {
     fail BadLog {
-      line: input.line,
+      line: first_line,
       message: "there's no key: expected a column for {possible_keys.join(" or ")}",
     }
   }
 
+  known = Set.of(source.field_names() + target.field_names())
+  layout = named_fields(headings, known)
   var rows = List<LogRow>()
   while next_row(edit input) is some(cells) {
     if cells.size != headings.size {
@@ -33,11 +36,20 @@ pub fn parse(contents: [u8], source: Pattern, target: Pattern) -> ShotLog {
       }
     }
 
-    rows.push(LogRow { line: input.line, fields: fields_in(cells, columns) })
+    // Where two logs were joined, a later row has headings too.
+    named = named_fields(cells, known)
+    if not has_different_fields(named) {
+      rows.push(LogRow { line: input.line, fields: fields_in(cells, columns) })
+    } else if named != layout {
+      fail BadLog {
+        line: input.line,
+        message: "these headings differ from those on line {first_line}",
+      }
+    }
   }
 
   value_names = names.filter(name => not possible_keys.has(name))
-  ShotLog(key_names, value_names, rows, ignored_headings(headings, names))
+  ShotLog(key_names, value_names, rows, ignored_headings(headings, known))
 }
 
 fn as_text(contents: [u8]) -> Str {
@@ -67,8 +79,21 @@ fn as_heading(cell: Str) -> Str {
 // The name of the field that a heading would stand for.
 fn name_in_heading(cell: Str) -> Text { as_heading(cell).lower_ascii() }
 
-fn ignored_headings(headings: [Text], names: [Text]) -> List<Text> {
-  ignored = headings.filter(heading => not names.has(name_in_heading(heading)))
+// The fields that a row's cells would name as headings, by their positions.
+fn named_fields(cells: [Text], known: Set<Text>) -> Map<Size, Text> {
+  var named = Map<Size, Text>()
+  for position, cell in cells {
+    name = name_in_heading(cell)
+    if known.has(name) { named[position] = name }
+  }
+
+  named
+}
+
+fn has_different_fields(named: Map<Size, Text>) -> Bool { Set.of(named.values()).size >= 2 }
+
+fn ignored_headings(headings: [Text], known: Set<Text>) -> List<Text> {
+  ignored = headings.filter(heading => not known.has(name_in_heading(heading)))
   ignored.map(heading => copy as_heading(heading)).filter(heading => not heading.is_empty())
 }
 

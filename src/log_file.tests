@@ -97,7 +97,8 @@ test "each value of joined logs is read under its own heading, or else they're r
   joined = labeled_log(first) + labeled_log(first) + labeled_log(second)
   fields = second.map(heading => heading.field)
   if Set.of(fields.filter(name => name != "").map(name => copy name)).size < 2 {
-    expect sample_log(joined).rows.last_items(2).map(row => row.line) == [5, 6]
+    lines: List<Size> = if second.all(heading => heading == :blank) { [4, 6] } else { [5, 6] }
+    expect sample_log(joined).rows.last_items(2).map(row => row.line) == lines
   } else if fields == first.map(heading => heading.field) {
     rows = sample_log(joined).rows
     expect rows.map(row => row.line) == [2, 4, 6]
