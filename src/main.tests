@@ -1035,3 +1035,26 @@ test "joined logs are read as one if their fields are in the same columns" with 
     }
   })
 }
+
+test "a zero-width space in a name line doesn't go into every new name" with scenarios {
+  with_tool(() => {
+    expect run_plan(scene_then_take, slated_clip.replace("T", "\u{200b}T"), "12_03.mxf\n")
+      == failure(1, "to:1: fixed text can't contain an invisible character (U+200B)")
+  })
+}
+
+test "a no-break space is refused in a code, but not in a comment or a meaning" with scenarios {
+  pasted = """
+    \u{feff}# Pasted\u{a0}from the\u{200b} delivery sheet.
+    name \{title\}_\{shot\}.mov
+    field title text 1+ a-z \u{200c}
+    field shot codes
+      CU = close\u{a0}up
+      W\u{a0}= wide
+    """
+  with_tool(() => {
+    scenarios.write_file("to", pasted)
+    expect run_command("check to")
+      == failure(1, "to:6: a code can't contain a no-break space (U+00A0)")
+  })
+}
