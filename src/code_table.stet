@@ -1,4 +1,5 @@
 // The short codes that names use, such as CU, and what they mean, such as "close up".
+import ./unseen { has_no_unseen }
 
 pub type CodeTable {
   meaning_by_code: Map<Text, Text> = Map(),
@@ -8,6 +9,7 @@ pub type CodeTable {
   claim every meaning, code in @code_by_meaning { @meaning_by_code.get(code) == meaning }
   // No meaning has a second code.
   claim every code, meaning in @meaning_by_code { @code_by_meaning.get(meaning) == code }
+  claim every code, _ in @meaning_by_code { has_no_unseen(code) }
 
 // What a new row has in common with an earlier one.
 pub type Repeated = code | meaning
@@ -15,6 +17,7 @@ pub type Repeated = code | meaning
 pub fn CodeTable.new() -> CodeTable { CodeTable {} }
 
 pub fn CodeTable.add(edit self, code: Str, meaning: Str) {
+  proved require has_no_unseen(code)
   claim if succeeds { @meaning_of(code) == meaning }
   claim every other: Text {
     other == code or @meaning_of(other) == (old self).meaning_of(other)

@@ -6,6 +6,7 @@ import ./matcher
 import ./pattern { Pattern }
 import ./reader
 import ./tokens { Token, fields_of, follows, joined, name_of }
+import ./unseen { is_unseen }
 import ./writer
 
 pub type Convention { pub readonly pattern: Pattern }
@@ -55,6 +56,13 @@ pub fn Convention.read(self, name: Str) -> Fields {
   found = reader.split(@pattern, name)
   check_file_name(name)
   fields_of(@pattern, found)
+}
+
+// A name only has an unseen character as part of a text field's value. That covers the names that
+// are written and planned, since they all read back.
+pub proof fn unseen_comes_from_text(naming: Convention, name: Str, char: Char) {
+  require is_unseen(char), name.chars.remaining().has(char)
+  claim if naming.read(name) returns fields { naming.pattern.is_in_text_value(char, fields) }
 }
 
 pub fn Convention.write(self, fields: Fields) -> Text {

@@ -1,4 +1,5 @@
 import tasks
+import ./helpers { chars_with }
 
 const everything = """
   # Every part of the syntax.
@@ -100,6 +101,31 @@ test "no part of a description lets a name contain / or a control character" {
   )
 
   expect refusal(source).contains("contain /") or refusal(source).contains("control character")
+}
+
+fn unseen_chars() -> List<Char> { chars_with("Default_Ignorable_Code_Point") + ['\u{a0}'] }
+
+test "fixed text or a code with an unseen character is refused, with its line and number" {
+  (source, line) = each(
+    ("name ?\{a\}\nfield a number 1", 1),
+    ("field a number 1\nname \{a\}.mov?", 2),
+    ("name \{a\}[\\#?_\{b\}]\nfield a number 1\nfield b number 1", 1),
+    ("name \{a\}\nfield a codes\n  ?W = wide", 3),
+    ("name \{a\}\nfield a codes\n  W = wide\n  CU ?= close", 4),
+  )
+
+  for char in unseen_chars() {
+    refused = refusal(source.replace("?", "{char}"))
+    expect refused.starts_with("{line}: ")
+    expect refused.ends_with("(U+{Int(char).hex(4).upper_ascii()})")
+  }
+}
+
+test "a comment, a meaning or a text field may have an unseen character" {
+  for char in unseen_chars().filter(each => not each.is_unsafe_to_print()) {
+    naming = compile("#{char}\nname \{a\}\{b\}\nfield a text 1 {char}\nfield b codes\n  W = {char}")
+    expect field.listed(naming.read("{char}W")) == "a={char}, b={char}"
+  }
 }
 
 test "a damaged description never causes a panic or a hang" (position: u16, replacement: Char?) {

@@ -1,12 +1,15 @@
 // A compiled naming pattern: the one list of steps that both the writer and the reader follow.
-import ./field { Field }
+import ./field { Field, Fields }
 import ./matcher { Matcher }
+import ./unseen { has_no_unseen }
 
 // Text that's the same in every name.
 pub type Fixed { pub readonly text: Text, pub readonly matcher: Matcher }
   claim every other: Text { @matcher.accepts(other) == (other == @text) }
+  claim has_no_unseen(@text)
 
 pub fn Fixed.new(text: Str) -> Fixed {
+  proved require has_no_unseen(text)
   claim result.text == text
 
   Fixed { text, matcher: Matcher.of_words([text]) }
@@ -68,6 +71,16 @@ pub spec fn is_own_field(steps: [Step], start: Size, at: Int) -> Bool {
 
 pub spec fn has_own_field(steps: [Step], start: Size, end: Size) -> Bool {
   any at in start..end { is_own_field(steps, start, at) }
+}
+
+// Whether the character is in the value that `fields` gives to one of the pattern's text fields.
+pub spec fn Pattern.is_in_text_value(self, char: Char, fields: Fields) -> Bool {
+  any step in @steps {
+    step is :piece(:field(found))
+      and found.kind is :text(_, _)
+      and fields.get(found.name) is some(value)
+      and value.chars.remaining().has(char)
+  }
 }
 
 pub fn Pattern.field_at(self, at: Size) -> read Field? {
