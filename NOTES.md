@@ -30,6 +30,7 @@
 11. A clip's folder is printed as I listed it, and is the same before and after its rename.
 12. A list with no `/` in it gets the plan that it did before lines could have folders.
 13. A log's values are never read under headings that a later row of headings contradicts.
+14. A new name has an invisible character only if a `text` field's value has it.
 
 ## Other rules
 - If several clips would get one name, all of them are held. A name that's listed twice counts as

@@ -63,6 +63,13 @@ pub fn Convention.read(self, name: Str) -> Fields {
 pub proof fn unseen_comes_from_text(naming: Convention, name: Str, char: Char) {
   require is_unseen(char), name.chars.remaining().has(char)
   claim if naming.read(name) returns fields { naming.pattern.is_in_text_value(char, fields) }
+
+  if reader.split(naming.pattern, name) returns found {
+    tokens.steps_rise(naming.pattern, 0, found)
+    if naming.read(name) returns fields {
+      tokens.unseen_is_in_text(naming.pattern, 0, found, fields, char)
+    }
+  }
 }
 
 pub fn Convention.write(self, fields: Fields) -> Text {

@@ -7,6 +7,7 @@ import ./matcher { CharRange, Length, Width, max_width }
 import ./pattern { Pattern, required_fields }
 import ./template
 import ./tokens { fields_of, name_of }
+import ./unseen { first_unseen, is_unseen }
 
 pub data Refusal { line: Int?, message: Text }
 
@@ -65,8 +66,10 @@ fn split_entries(source: Str) -> List<Entry> {
   for index, text in source.lines() {
     line = Line { number: index + 1, text: text.trim().replace("\t", " ") }
     if line.text.is_empty() or line.text.starts_with("#") { continue }
-    if line.text.chars.any(char => char.is_unsafe_to_print()) {
-      fail line.refusal("the line has a control character")
+    if line.text.chars.first_where(char => char.is_unsafe_to_print()) is some(control) {
+      // A direction mark is invisible too.
+      number = if is_unseen(control) { " ({unseen.code_point(control)})" } else { "" }
+      fail line.refusal("the line has a control character{number}")
     }
 
     if text[0].is_space() {
@@ -142,6 +145,10 @@ fn parse_codes(entry: Entry) -> CodeTable {
     meaning = (after else "").trim()
     if code.is_empty() or meaning.is_empty() { fail row.refusal(`expected "CODE = MEANING"`) }
     if code.has('/') { fail row.refusal("a file's name can't contain /") }
+    if first_unseen(code) is some(char) {
+      fail row.refusal("a code can't contain {unseen.described(char)}")
+    }
+
     codes.add(code, meaning) catch repeated {
       fail row.refusal("the table already has this {repeated.name}")
     }

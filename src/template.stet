@@ -6,6 +6,7 @@ import ./field { Field }
 import ./pattern {
   Fixed, Pattern, Step, has_distinct_fields, has_own_field, is_nested, name_at, required_fields,
 }
+import ./unseen { first_unseen, has_no_unseen }
 
 pub data BadTemplate { message: Text }
 
@@ -66,6 +67,8 @@ fn close_part(edit steps: List<Step>, edit open_parts: List<Size>) {
 }
 
 fn read_fixed_text(edit input: scan.Scanner) -> Text {
+  claim if succeeds { has_no_unseen(result) }
+
   var text: Text = input.eat_until_one_of(markup)
   while input.eat(`\`) {
     if not (input.peek_byte() is some(byte) and markup.has(byte)) {
@@ -83,6 +86,10 @@ fn read_fixed_text(edit input: scan.Scanner) -> Text {
 
   if text.has('/') {
     fail BadTemplate { message: "a file's name can't contain /" }
+  }
+
+  if first_unseen(text) is some(char) {
+    fail BadTemplate { message: "fixed text can't contain {unseen.described(char)}" }
   }
 
   text

@@ -1,6 +1,7 @@
 // A name that's been cut into its pieces. The writer joins tokens, and the reader finds them.
 import ./field { Fields }
 import ./pattern { Pattern, is_own_field, name_at }
+import ./unseen { is_unseen }
 
 pub data Token { step: Size, text: Text }
 
@@ -122,6 +123,35 @@ pub proof fn own_field_is_there(pattern: Pattern, at: Size, tokens: [Token], own
         own_field_is_there(pattern, next, tokens, own)
       }
       :piece(_) => own_field_is_there(pattern, at + 1, tokens[1..], own)
+    }
+  }
+}
+
+pub proof fn unseen_is_in_text(
+  pattern: Pattern,
+  at: Size,
+  tokens: [Token],
+  fields: Fields,
+  char: Char,
+) {
+  require follows(pattern, at, tokens), agree_with(pattern, tokens, fields)
+  require is_unseen(char), joined(tokens).has(char)
+  decreases pattern.steps.size - at
+  claim pattern.is_in_text_value(char, fields)
+
+  if at < pattern.steps.size {
+    match pattern.steps[at] {
+      :optional(end) => {
+        next = if follows(pattern, at + 1, tokens) { at + 1 } else { end }
+        unseen_is_in_text(pattern, next, tokens, fields, char)
+      }
+      :piece(_) => {
+        prove joined(tokens) == tokens[0].text.chars.remaining() + joined(tokens[1..])
+        prove tokens[0].agrees_with(pattern, fields)
+        if joined(tokens[1..]).has(char) {
+          unseen_is_in_text(pattern, at + 1, tokens[1..], fields, char)
+        }
+      }
     }
   }
 }
