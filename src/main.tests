@@ -1058,3 +1058,55 @@ test "a no-break space is refused in a code, but not in a comment or a meaning" 
       == failure(1, "to:6: a code can't contain a no-break space (U+00A0)")
   })
 }
+
+test "a listed folder isn't renamed, or given a clip, even if .. follows it" with scenarios {
+  list = """
+    ./12_03.mxf
+    ./12_03.mxf/12_04.mxf
+    13_01.mxf
+    S13T01.mxf/../13_02.mxf
+    14_01.mxf
+    ./14_01.MXF/../14_02.mxf
+    a/15_01.mxf
+    b/15_01.mxf/15_02.mxf
+    """
+  with_tool(() => {
+    expect run_plan(scene_then_take, slated_clip, list) == CommandResult {
+      exit_code: 1,
+      stdout: """
+        hold\t./12_03.mxf\t\tit's a folder
+        rename\t./12_03.mxf/12_04.mxf\t./12_03.mxf/S12T04.mxf\t
+        hold\t13_01.mxf\t\tS13T01.mxf would clash with a folder of that name
+        rename\tS13T01.mxf/../13_02.mxf\tS13T01.mxf/../S13T02.mxf\t
+        hold\t14_01.mxf\t\tit's a folder
+        rename\t./14_01.MXF/../14_02.mxf\t./14_01.MXF/../S14T02.mxf\t
+        rename\ta/15_01.mxf\ta/S15T01.mxf\t
+        rename\tb/15_01.mxf/15_02.mxf\tb/15_01.mxf/S15T02.mxf\t
+
+        """,
+      stderr: "5 to rename, 0 to keep, 3 to hold; 0 would lose information\n",
+    }
+  })
+}
+
+test "a listed folder may be kept, and its names still clash" with scenarios {
+  from = "name S\{scene\}[_\{camera\}]\nfield scene number 2\nfield camera text 1 A-Z"
+  to = "name S\{scene\}\nfield scene number 2"
+  list = "S01\nS01/S02_A\nS03_A\nS03_A/S04_A\nx/S03_B\nS05_A\nS05_A/\n"
+  with_tool(() => {
+    expect run_plan(from, to, list) == CommandResult {
+      exit_code: 1,
+      stdout: """
+        keep\tS01\tS01\t
+        rename\tS01/S02_A\tS01/S02\tloses camera=A
+        hold\tS03_A\t\tS03 would clash with the clip x/S03_B
+        rename\tS03_A/S04_A\tS03_A/S04\tloses camera=A
+        hold\tx/S03_B\t\tS03 would clash with the clip S03_A
+        hold\tS05_A\t\tit's a folder
+        hold\tS05_A/\t\tit's a folder, with no name after it
+
+        """,
+      stderr: "2 to rename, 1 to keep, 4 to hold; 2 would lose information\n",
+    }
+  })
+}
