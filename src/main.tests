@@ -376,6 +376,7 @@ fn is_reason(note: Str, names: [Text], at: Size, outcome: Outcome) -> Bool {
     :too_long(byte_count) => note == "the new name has {byte_count} bytes, and 255 is the most"
     :unprintable_folder => note == "its folder has a control character"
     :onto_folder(new_name) => note == "{new_name} would clash with a folder of that name"
+    :folder => note == "it's a folder"
     :clash(new_name, rivals) => rivals.any(rival => if names[rival] == names[at] {
       note == "it's listed more than once"
     } else {

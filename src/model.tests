@@ -280,6 +280,7 @@ pub type Outcome =
   | too_long(byte_count: Size)
   | unprintable_folder
   | onto_folder(new_name: Text)
+  | folder
 
 fn outcome_alone(from: Design, to: Design, name: Str) -> Outcome {
   [fields] = from.readings(name) else return :unreadable
@@ -327,6 +328,15 @@ fn destination(folder: Str) -> List<Text> {
   place
 }
 
+// Whether following some line leads to this path, at any point before the line's last part.
+pub fn is_passed_through(lines: [Text], path: Str) -> Bool {
+  lines.any(line => {
+    parts = line.split('/').list()
+    stops = List.filled_by(parts.size - 1, at => destination(parts[..=at].join("/") + "/"))
+    stops.has(destination(path))
+  })
+}
+
 // What happens to each line of a list. Names clash as they would if they were all in one folder.
 pub fn in_their_folders(lines: [Text], alone: [Outcome]) -> List<Outcome> {
   clips = lines.map(line => folder_and_name(line))
@@ -335,9 +345,9 @@ pub fn in_their_folders(lines: [Text], alone: [Outcome]) -> List<Outcome> {
     :named(wanted, _, _) = together[at] else return together[at]
     (own_folder, name) = clips[at]
     if own_folder.has('\t') { return :unprintable_folder }
-    place = destination("{own_folder}{wanted}")
-    is_folder = clips.any(other => destination(other.0).first_items(place.size) == place)
-    if is_folder and wanted != name { :onto_folder(wanted) } else { together[at] }
+    if wanted == name { return together[at] }
+    if is_passed_through(lines, "{own_folder}{wanted}") { return :onto_folder(wanted) }
+    if is_passed_through(lines, lines[at]) { :folder } else { together[at] }
   })
 }
 
@@ -379,7 +389,7 @@ test "a plan renames every clip that can be, and no other" (
       :unreadable => expect decision is :hold(:unreadable(_))
       :unwritable(problem) => expect decision == :hold(:unwritable(problem))
       :discrepancy(_) => panic("there's no log")
-      :unprintable_folder | :onto_folder(_) => panic("there are no folders")
+      :unprintable_folder | :onto_folder(_) | :folder => panic("there are no folders")
       :not_a_file_name(_) | :too_long(_) => panic("no design's name is all dots, or long")
       :clash(new_name, rivals) =>
         expect rivals.any(rival => decision == :hold(:clash(new_name, rival)))

@@ -90,6 +90,11 @@ pub fn rows(converter: Converter, lines: [Text]) -> List<Row> {
     if row.action == :rename { not Folders(lines).has(row.folder, row.new_name) }
   }
 
+  // A line that the list shows to be a folder isn't moved.
+  claim every row in result {
+    if row.action == :rename { not Folders(lines).has(row.folder, row.old_name) }
+  }
+
   // Nor does a drive refuse one of the renames for its length.
   claim every row in result {
     if row.action == :rename { row.new_name.size <= 255 }

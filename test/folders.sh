@@ -12,18 +12,18 @@ name HL-{clip}.mov
 field clip number 1+
 END
 
-# A plan's two columns go straight to mv, and no clip is lost or leaves its folder.
-mkdir -p 'day/card 1' day/card2/HL-3.mov
-touch day/C1.mov 'day/card 1/C2.mov' day/card2/C3.mov day/card2/HL-3.mov/C4.mov
+# A plan's two columns go straight to mv, no clip is lost or leaves its folder, and no folder moves.
+mkdir -p 'day/card 1' day/card2/HL-3.mov day/C5.mov
+touch day/C1.mov 'day/card 1/C2.mov' day/card2/C3.mov day/card2/HL-3.mov/C4.mov day/C5.mov/C6.mov
 code=0
-find day -type f | "$PROGRAM" plan old.clips new.clips > plan || code=$?
+{ echo day/C5.mov; find day -type f; } | "$PROGRAM" plan old.clips new.clips > plan || code=$?
 [ "$code" = 1 ]
 grep '^rename' plan | cut -f2,3 | while IFS="$(printf '\t')" read -r old new; do
   mv "$old" "$new"
 done
 find day -type f | LC_ALL=C sort > after
-printf '%s\n' day/HL-1.mov 'day/card 1/HL-2.mov' day/card2/C3.mov day/card2/HL-3.mov/HL-4.mov |
-  cmp - after
+printf '%s\n' day/C5.mov/HL-6.mov day/HL-1.mov 'day/card 1/HL-2.mov' day/card2/C3.mov \
+  day/card2/HL-3.mov/HL-4.mov | cmp - after
 
 # Prints the format for each of 100,000 numbers, with that number for each %d.
 repeat() {
