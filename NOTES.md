@@ -1,13 +1,7 @@
 # Notes
 
 ## Open questions
-- May clips in different folders have the same name? For now they may not, by rule 3 and SPEC.md,
-  which the ticket on folders didn't lift. Nor can a list show that two folders are different, as
-  with `card1/` and `/Volumes/Day 3/card1/`, or a link. So cards that reuse names have to be planned
-  one at a time.
-- What should happen to a clip whose folder has a control character? A tab would add a column, and
-  others can break a row or act on a terminal, so rules 10 and 11 can't both be kept as they were
-  given. For now it's held, as it was before, and its row has U+FFFD for those characters.
+None.
 
 ## Rules that must always hold
 1. Reading a name that the tool wrote gives back exactly the fields that I wrote it from.
@@ -26,11 +20,13 @@
 9. No `rename` row has a new name of more than 255 bytes, not counting its folder.
 10. A clip is held only if it can't be read or written, if its new name clashes or is too long, or
     if there's a log and its rows are missing, differ from each other or contradict its name.
-    The one exception is a folder with a control character (see above).
-11. A clip's folder is printed as I listed it, and is the same before and after its rename.
+    It's also held if its folder has a control character, or by rule 15.
+11. A clip's folder is printed as I listed it, and is the same before and after its rename. The one
+    exception is a folder with a control character, whose clips are held, with U+FFFD in their rows.
 12. A list with no `/` in it gets the plan that it did before lines could have folders.
 13. A log's values are never read under headings that a later row of headings contradicts.
 14. A new name has an invisible character only if a `text` field's value has it.
+15. No `rename` row moves a folder that the list shows, or moves a clip into one.
 
 ## Other rules
 - If several clips would get one name, all of them are held. A name that's listed twice counts as
@@ -50,7 +46,8 @@
   character, may be among the final dots. A dot anywhere else tells names apart.
 - Names of nothing but dots and spaces all clash, with each other and with a listed `.` or `..`.
 - A held clip's new name still clashes with others. The note gives the first of its faults: a clash
-  with a clip, a name that's too long, a control character in its folder, or a clash with a folder.
+  with a clip, a name that's too long, a control character in its folder, a clash with a folder, or
+  being a folder itself.
 - If the new convention requires a field that's neither in the old one nor a column of the log, no
   plan is printed. A fault in the log is reported ahead of that.
 - A clip that keeps its name can still lose a field, if the new convention has that part of the name

@@ -22,6 +22,7 @@ pub type Obstacle =
   | too_long(byte_count: Size)
   | unprintable_folder  // It has a control character, so a row can't show it as it was listed.
   | onto_folder(new_name: Text)  // `mv` would move the clip into the folder that has this name.
+  | folder  // The list shows that the line is a folder itself.
 
 // Names with the same key may be the same file, since a drive may ignore case. Invisible characters
 // don't count either, as one may have come from the list, like a byte-order mark where two meet.
@@ -103,15 +104,18 @@ pub fn decide(converter: Converter, lines: [Text]) -> List<Decision> {
   }
 
   // A clip that isn't held has a folder that can be printed, and isn't renamed onto another.
+  // Nor is a folder renamed.
   claim every at, decision in result {
     if decision is :rename(new) {
       not folder_in(lines[at]).has_controls()
         and not is_onto_folder(Folders(lines), lines[at], new.name)
+        and not moves_folder(Folders(lines), lines[at], new.name)
     }
   }
 
   // A clip is only held if it can't be converted, if another has or would get its new name, or
-  // failing those, if that name is too long or a folder's, or its own folder can't be printed.
+  // failing those, if that name is too long or a folder's, if its own folder can't be printed, or
+  // if it's a folder itself.
   claim every at, decision in result {
     match decision {
       :rename(_) => true
@@ -137,6 +141,8 @@ pub fn decide(converter: Converter, lines: [Text]) -> List<Decision> {
       :hold(:unprintable_folder) => folder_in(lines[at]).has_controls()
       :hold(:onto_folder(new_name)) => converter.convert(name_in(lines[at])).name == new_name
         and is_onto_folder(Folders(lines), lines[at], new_name)
+      :hold(:folder) => converter.convert(name_in(lines[at])) returns new
+        and moves_folder(Folders(lines), lines[at], new.name)
     }
   }
 
@@ -160,6 +166,8 @@ pub fn decide(converter: Converter, lines: [Text]) -> List<Decision> {
         proposals[done].decision is :rename(new)
           and new.name == new_name
           and is_onto_folder(shown, lines[done], new_name)
+      } else if decision is :hold(:folder) {
+        proposals[done].decision is :rename(new) and moves_folder(shown, lines[done], new.name)
       } else {
         identical(decision, proposals[done].decision)
           and if decision is :rename(new) {
@@ -167,6 +175,7 @@ pub fn decide(converter: Converter, lines: [Text]) -> List<Decision> {
               and not is_too_long(name_in(lines[done]), new.name)
               and not folder_in(lines[done]).has_controls()
               and not is_onto_folder(shown, lines[done], new.name)
+              and not moves_folder(shown, lines[done], new.name)
           }
       }
     }
@@ -179,6 +188,8 @@ pub fn decide(converter: Converter, lines: [Text]) -> List<Decision> {
       decisions.push(:hold(:unprintable_folder))
     } else if proposal.decision is :rename(new) and is_onto_folder(shown, lines[at], new.name) {
       decisions.push(:hold(:onto_folder(new.name)))
+    } else if proposal.decision is :rename(new) and moves_folder(shown, lines[at], new.name) {
+      decisions.push(:hold(:folder))
     } else {
       decisions.push(proposal.decision)
     }
@@ -194,6 +205,10 @@ fn is_too_long(old_name: Str, new_name: Str) -> Bool {
 
 pub fn is_onto_folder(shown: Folders, line: Str, new_name: Str) -> Bool {
   new_name != name_in(line) and shown.has(folder_in(line), new_name)
+}
+
+pub fn moves_folder(shown: Folders, line: Str, new_name: Str) -> Bool {
+  new_name != name_in(line) and shown.has(folder_in(line), name_in(line))
 }
 
 // What would happen to a clip if it were the only one.

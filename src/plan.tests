@@ -15,7 +15,7 @@ fn planned(target: Str, names: Str) -> Text {
       :hold(:clash(_, rival)) => "clash:{rival}"
       :hold(:too_long(byte_count)) => "long:{byte_count}"
       :hold(:unprintable_folder) => "unprintable"
-      :hold(:onto_folder(_)) => "folder"
+      :hold(:onto_folder(_) | :folder) => "folder"
     })
 
   outcomes.join(" ")

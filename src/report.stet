@@ -101,13 +101,15 @@ pub fn rows(converter: Converter, lines: [Text]) -> List<Row> {
   }
 
   // A clip that can be converted is only held if it would be renamed to something too long, if its
-  // folder can't be printed, or if a folder has its new name, or another clip has or would get it.
+  // folder can't be printed, or if a folder has its old or new name, or another clip has or would
+  // get the new one.
   claim every at, row in result {
     if row.action == :hold {
       if converter.convert(row.old_name) returns new {
         (new.name.size > 255 and new.name != row.old_name)
           or row.folder.has_controls()
           or (new.name != row.old_name and Folders(lines).has(row.folder, new.name))
+          or (new.name != row.old_name and Folders(lines).has(row.folder, row.old_name))
           or any other_at, other in lines {
             other_at != at
               and (taken_key(other) == file_key(new.name)
@@ -169,6 +171,7 @@ fn explain(converter: Converter, lines: [Text], at: Size, obstacle: Obstacle) ->
       "the new name has {byte_count} bytes, and {plan.max_name_bytes} is the most"
     :unprintable_folder => "its folder has a control character"
     :onto_folder(new_name) => "{new_name} would clash with a folder of that name"
+    :folder => "it's a folder"
   }
 }
 

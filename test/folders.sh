@@ -38,3 +38,8 @@ repeat 'rename\t./%d/C%d.mov\t./%d/HL-%d.mov\t\n' | cmp - plan
 deep=$(repeat '%d/')
 printf '%sC1.mov\n' "$deep" | "$PROGRAM" plan old.clips new.clips > plan
 printf 'rename\t%sC1.mov\t%sHL-1.mov\t\n' "$deep" "$deep" | cmp - plan
+
+# Each folder that's left by .. is remembered, without a copy of the deep path that leads to it.
+winding=$deep$(repeat 'HL-%d.mov/../')
+printf '%sC1.mov\n' "$winding" | "$PROGRAM" plan old.clips new.clips | cut -f1,4 > plan
+printf 'hold\tHL-1.mov would clash with a folder of that name\n' | cmp - plan
