@@ -1111,3 +1111,22 @@ test "a listed folder may be kept, and its names still clash" with scenarios {
     }
   })
 }
+
+test "a note shows only the first ten rows of a code table" with scenarios {
+  code_rows = "LKJIHGFEDCBA".chars.map(code => "\n  {code} = {code.lower_ascii()}")
+  from = "name \{shot\}.\{lens\}.exr\nfield shot codes{code_rows.join("")}\nfield lens codes"
+    + List.filled_by(10, code => "\n  {code} = lens {code}").join("")
+  to = "name HL_\{shot\}.exr\nfield shot codes{code_rows[1..].reversed().join("")}"
+  with_tool(() => {
+    expect run_plan(from, to, "A.1.exr\nreel1.dpx\nL.1.exr\nB.x.exr\n") == CommandResult {
+      exit_code: 1,
+      stdout: "rename\tA.1.exr\tHL_A.exr\tloses lens=lens 1\n"
+        + "hold\treel1.dpx\t\t"
+        + "expected shot (one of L, K, J, I, H, G, F, E, D, C and 2 more) at \"reel1.dpx\"\n"
+        + "hold\tL.1.exr\t\t"
+        + "shot=l doesn't fit: it must be one of a, b, c, d, e, f, g, h, i, j and 1 more\n"
+        + "hold\tB.x.exr\t\texpected lens (one of 0, 1, 2, 3, 4, 5, 6, 7, 8, 9) at \"x.exr\"\n",
+      stderr: "1 to rename, 0 to keep, 3 to hold; 1 would lose information\n",
+    }
+  })
+}
