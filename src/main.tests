@@ -1130,3 +1130,19 @@ test "a note shows only the first ten rows of a code table" with scenarios {
     }
   })
 }
+
+test "an error shows up to ten rows of a table of any size, and counts the rest" with scenarios {
+  size = each(1, 9, 10, 11, 12, 1010)
+  numbers = List.filled_by(size, at => size - at)
+  rest: Text = if size > 10 { " and {size - 10} more" } else { "" }
+  codes = numbers.first_items(10).map(number => "C{number}").join(", ")
+  meanings = numbers.first_items(10).map(number => "\"m,{number}\"").join(", ")
+  code_rows = numbers.map(number => "\n  C{number} = m,{number}").join("")
+  with_tool(() => {
+    scenarios.write_file("shots", "name \{shot\}\nfield shot codes{code_rows}")
+    expect run_command("read shots x")
+      == failure(1, "expected shot (one of {codes}{rest}) at \"x\"")
+    expect run_command("write shots shot=x")
+      == failure(1, "shot=x doesn't fit: it must be one of {meanings}{rest}")
+  })
+}

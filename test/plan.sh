@@ -30,3 +30,13 @@ if [ -e /dev/full ]; then
   echo notes.txt | "$PROGRAM" plan old.clips new.clips > /dev/full || code=$?
   [ "$code" = 2 ]
 fi
+
+# A large code table doesn't make the notes on stray lines large.
+{
+  printf 'name {shot}.{frame}.exr\nfield frame number 7\nfield shot codes\n'
+  awk 'BEGIN { for (n = 0; n < 2000; n++) printf "  SH%04d = shot %d\n", n, n }'
+} > shots.clips
+awk 'BEGIN { for (n = 0; n < 30000; n++) printf "./scan/reel1.%07d.dpx\n", n }' > strays
+"$PROGRAM" plan shots.clips shots.clips strays | cut -f4 | sed 's/ at .*//' > notes
+codes='SH0000, SH0001, SH0002, SH0003, SH0004, SH0005, SH0006, SH0007, SH0008, SH0009'
+sed "s/.*/expected shot (one of $codes and 1990 more)/" strays | cmp - notes
