@@ -23,7 +23,7 @@ None.
     It's also held if its folder has a control character, or by rule 15.
 11. A clip's folder is printed as I listed it, and is the same before and after its rename. The one
     exception is a folder with a control character, whose clips are held, with U+FFFD in their rows.
-12. A list with no `/` in it gets the plan that it did before lines could have folders.
+12. The rules on folders don't affect the plan for a list with no `/` in it.
 13. A log's values are never read under headings that a later row of headings contradicts.
 14. A new name has an invisible character only if a `text` field's value has it.
 15. No `rename` row moves a folder that the list shows, or moves a clip into one.

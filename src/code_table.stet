@@ -31,7 +31,11 @@ pub fn CodeTable.add(edit self, code: Str, meaning: Str) {
 
 pub fn CodeTable.codes(self) -> List<Text> { @meaning_by_code.keys() }
 
-pub fn CodeTable.meanings(self) -> List<Text> { @code_by_meaning.keys() }
+pub fn CodeTable.row_count(self) -> Size { @meaning_by_code.size }
+
+pub fn CodeTable.code_at(self, row: Size) -> Text { @meaning_by_code.key_at(row) }
+
+pub fn CodeTable.meaning_at(self, row: Size) -> Text { @meaning_by_code.value_at(row) }
 
 pub fn CodeTable.meaning_of(self, code: Str) -> Text? { @meaning_by_code.get(code) }
 

@@ -57,7 +57,7 @@ fn allowed_spellings(wanted: Field) -> Text {
   match wanted.kind {
     :text(allowed, length) => "{count(length, "character")} of {allowed.map(range).join(" ")}"
     :number(length) => count(length, "digit")
-    :codes(rows) => one_of(rows.codes())
+    :codes(rows) => one_of(rows.row_count(), at => rows.code_at(at))
   }
 }
 
@@ -68,12 +68,17 @@ fn allowed_values(wanted: Field) -> Text {
       limit = if length.most is some(most) { " up to {"9".repeat(most)}" } else { "" }
       "an unpadded number{limit}"
     }
-    :codes(rows) => one_of(rows.meanings())
+    :codes(rows) => one_of(rows.row_count(), at => rows.meaning_at(at))
   }
 }
 
-fn one_of(choices: [Text]) -> Text {
-  "one of {choices.map(choice => field.as_list_item(choice)).join(", ")}"
+const max_shown_choices = 10
+
+// A plan may say this of every line, so it only looks at the choices that it shows.
+fn one_of(total: Size, choice_at: fn(Size) -> Text) -> Text {
+  shown = List.filled_by(min(total, max_shown_choices), at => field.as_list_item(choice_at(at)))
+  rest = if total > shown.size { " and {total - shown.size} more" } else { "" }
+  "one of {shown.join(", ")}{rest}"
 }
 
 fn count(length: Length, noun: Str) -> Text {
