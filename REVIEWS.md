@@ -1,5 +1,8 @@
 # Reviews
 
+Each review describes the tool as it was then. A later ticket dealt with the first review's bug, and
+with gaps 1, 2, 6, 11 and 12.
+
 ## 2027-01-08, at bef8e43
 
 One small bug. Below, FROM is `{scene}_{take}.mxf` and TO is `S{scene}T{take}.mxf`, with both fields
