@@ -30,6 +30,8 @@ pub fn write(pattern: Pattern, fields: Fields, at: Size = 0) -> List<Token> {
   match pattern.steps[at] {
     :optional(end) => {
       is_given = required_fields(pattern.steps, at + 1, end).all(name => fields.has(name))
+
+      // The lemma below is in terms of `gives_part`, which is what the line above works out.
       prove is_given == gives_part(pattern, at + 1, end, fields) or not pattern.is_well_formed()
       prove every path: List<Token> {
         if spell_out(pattern, at, path, fields) {
