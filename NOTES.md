@@ -64,8 +64,7 @@ None.
 - The warning on a log shows each ignored heading in its own case, without the spaces and invisible
   characters at its ends. One that has nothing else is empty. A control character can't break the
   warning's line, since it's shown as it would be in a lost value.
-- A later row of headings that's skipped adds nothing to that warning. A byte-order mark may begin
-  such a row, but not before a quote, where it isn't CSV.
+- A later row of headings that's skipped adds nothing to that warning.
 - A log's row of empty cells is skipped however many it has, even above the headings.
 - A logged value is only checked against its field if a new name uses it. A row with an empty key,
   or a key that no name could have, belongs to no clip.
