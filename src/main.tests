@@ -1,18 +1,13 @@
 // These tests run the real main on a simulated machine.
 import server/scenarios { CommandResult, run_command }
+import ./commands/samples {
+  bare_title, camera, editorial, letters, like_12_03_mxf, like_c001_mxf, like_s12t03_mov,
+  like_s12t03_mxf, original, scene_and_take_fields, slate, titled_reel, vague,
+}
 import ./log_model { Footage, Sheet }
 import ./model { Design, Outcome, Pick }
 
-const camera: Str = embed "../examples/camera.clips"
-const editorial: Str = embed "../examples/editorial.clips"
-const card: Str = embed "../examples/card.txt"
-
-const slate =
-  "name \{reel\}[_\{day\}\{unit\}]\nfield reel number 3\nfield day number 2\nfield unit number 1"
-
-const vague = "name \{a\}\{b\}\nfield a text 1+ x\nfield b text 1+ x"
-
-fn with_tool(scene: fn()) {
+pub fn with_tool(scene: fn()) {
   scenarios.run(
     main,
     autostart: false,
@@ -27,9 +22,20 @@ fn with_tool(scene: fn()) {
   )
 }
 
-fn failure(exit_code: u8, message: Str) -> CommandResult {
+// Plans a change between two descriptions, which it saves as from and to. Any log is day.csv.
+pub fn run_plan(from: Str, to: Str, list: Str, log: Str? = none) -> CommandResult {
+  scenarios.write_file("from", from)
+  scenarios.write_file("to", to)
+  contents = log else return run_command("plan from to", input: list)
+  scenarios.write_file("day.csv", contents)
+  run_command("plan from to --log day.csv", input: list)
+}
+
+pub fn failure(exit_code: u8, message: Str) -> CommandResult {
   CommandResult { exit_code, stderr: "clipnames: {message}\n" }
 }
+
+const card: Str = embed "../examples/card.txt"
 
 test "a convention is checked, and writes and reads a name" with scenarios {
   with_tool(() => {
@@ -128,13 +134,6 @@ test "a plan lists each clip, with what it loses or why it's held" with scenario
   })
 }
 
-// Plans a change between two descriptions.
-fn run_plan(from: Str, to: Str, list: Str) -> CommandResult {
-  scenarios.write_file("from", from)
-  scenarios.write_file("to", to)
-  run_command("plan from to", input: list)
-}
-
 test "every field that a clip loses is printed, in the old name's order" with scenarios {
   with_tool(() => {
     by_scene = "name S\{scene\}.mov\nfield scene number 3"
@@ -201,9 +200,6 @@ test "a change of case is a rename, and a name that's listed twice is held" with
   })
 }
 
-const bare_title = "name \{title\}\nfield title text 1+ a-z ."
-const titled_reel = "name \{title\}_\{reel\}\nfield title text 1+ a-z .\nfield reel number 1"
-
 test "a plan doesn't rename anything to or from . or .." with scenarios {
   with_tool(() => {
     expect run_plan(titled_reel, bare_title, "._1\n.._2\n..._3\n.a_4").stdout == """
@@ -266,7 +262,6 @@ test "listed names clash if they differ in case and in final dots and spaces" wi
   })
 }
 
-const letters = "name \{a\}\nfield a text 1+ a-z A-Z é"
 const prefixed = "name PREFIX_\{a\}.mov\nfield a text 1+ a-z A-Z é"
 
 test "a clip is held if its new name has more than 255 bytes" with scenarios {
@@ -325,40 +320,38 @@ test "a long name can be kept, shortened, written and read" with scenarios {
   })
 }
 
-const scene_and_take = "\nfield scene number 2\nfield take number 2"
-const slated_movie = `name S{scene}T{take}.mov` + scene_and_take
-
 test "the totals count the renames that change a fixed extension" with scenarios {
   with_tool(() => {
-    from = `name {scene}_{take}.mxf` + scene_and_take
-    expect run_plan(from, slated_movie, "12_03.mxf\n12_04.mxf\nThumbs.db\n") == CommandResult {
-      exit_code: 1,
-      stdout: """
-        rename\t12_03.mxf\tS12T03.mov\t
-        rename\t12_04.mxf\tS12T04.mov\t
-        hold\tThumbs.db\t\texpected scene (2 digits) at "Thumbs.db"
+    expect run_plan(like_12_03_mxf, like_s12t03_mov, "12_03.mxf\n12_04.mxf\nThumbs.db\n")
+      == CommandResult {
+        exit_code: 1,
+        stdout: """
+          rename\t12_03.mxf\tS12T03.mov\t
+          rename\t12_04.mxf\tS12T04.mov\t
+          hold\tThumbs.db\t\texpected scene (2 digits) at "Thumbs.db"
 
-        """,
-      stderr: "2 to rename, 0 to keep, 1 to hold; 0 would lose information; "
-        + "2 would change extension\n",
-    }
+          """,
+        stderr: "2 to rename, 0 to keep, 1 to hold; 0 would lose information; "
+          + "2 would change extension\n",
+      }
   })
 }
 
 test "gaining an extension counts as a change, and recasing one doesn't" with scenarios {
   with_tool(() => {
-    from = `name {scene}_{take}[.{ext}]` + scene_and_take + "\nfield ext text 3 a-z A-Z"
-    expect run_plan(from, slated_movie, "12_01.MOV\n12_02.mov\n12_03.wav\n12_04") == CommandResult {
-      stdout: """
-        rename\t12_01.MOV\tS12T01.mov\tloses ext=MOV
-        rename\t12_02.mov\tS12T02.mov\tloses ext=mov
-        rename\t12_03.wav\tS12T03.mov\tloses ext=wav
-        rename\t12_04\tS12T04.mov\t
+    from = `name {scene}_{take}[.{ext}]` + scene_and_take_fields + "\nfield ext text 3 a-z A-Z"
+    expect run_plan(from, like_s12t03_mov, "12_01.MOV\n12_02.mov\n12_03.wav\n12_04")
+      == CommandResult {
+        stdout: """
+          rename\t12_01.MOV\tS12T01.mov\tloses ext=MOV
+          rename\t12_02.mov\tS12T02.mov\tloses ext=mov
+          rename\t12_03.wav\tS12T03.mov\tloses ext=wav
+          rename\t12_04\tS12T04.mov\t
 
-        """,
-      stderr: "4 to rename, 0 to keep, 0 to hold; 3 would lose information; "
-        + "2 would change extension\n",
-    }
+          """,
+        stderr: "4 to rename, 0 to keep, 0 to hold; 3 would lose information; "
+          + "2 would change extension\n",
+      }
   })
 }
 
@@ -452,6 +445,7 @@ test "a printed plan is the model's, if the new convention just drops some field
 }
 
 const long_word = "É".repeat(127)
+
 const long_ending = ". ".repeat(127)
 
 // Titles made of these often differ only in ways that a drive ignores, or have about 255 bytes.
@@ -573,17 +567,6 @@ test "no plan is printed if it can't be made" with scenarios {
   })
 }
 
-// Plans a change between two descriptions, with a log called day.csv.
-fn run_logged_plan(from: Str, to: Str, log: [u8], list: Str) -> CommandResult {
-  scenarios.write_file("from", from)
-  scenarios.write_file("to", to)
-  scenarios.write_file("day.csv", log)
-  run_command("plan from to --log day.csv", input: list)
-}
-
-const numbered_clip = "name C\{clip\}.mxf\nfield clip number 3"
-const slated_clip = `name S{scene}T{take}.mxf` + scene_and_take
-
 test "clips are named from a log as a spreadsheet saves it, and may share a row" with scenarios {
   from = """
     name \{camera\}\{reel\}C\{clip\}.\{ext\}
@@ -613,7 +596,7 @@ test "clips are named from a log as a spreadsheet saves it, and may share a row"
 
   with_tool(() => {
     list = "A001C002.mxf\nA001C002.xml\nA001C003.mxf\nB001C002.mxf\n"
-    printed = run_logged_plan(from, to, log.join("\r\n"), list)
+    printed = run_plan(from, to, list, log: log.join("\r\n"))
     close = "scene=12, take=3, shot=close up"
     wide = `scene=12, take=4, shot="wide, handheld"`
     expect printed == CommandResult {
@@ -650,7 +633,7 @@ test "a clip is held if its rows are missing, disagree or make no free name" wit
     """
   list = List.filled_by(9, at => "C00{at + 1}.mxf\n").join("") + "Thumbs.db\n"
   with_tool(() => {
-    expect run_logged_plan(numbered_clip, slated_clip, log, list) == CommandResult {
+    expect run_plan(like_c001_mxf, like_s12t03_mxf, list, log) == CommandResult {
       exit_code: 1,
       stdout: """
         rename\tC001.mxf\tS12T01.mxf\tloses clip=1\tscene=12, take=1
@@ -671,11 +654,11 @@ test "a clip is held if its rows are missing, disagree or make no free name" wit
 }
 
 test "a log fills in a name's optional fields, and never overrules them" with scenarios {
-  from = `name S{scene}[T{take}][_{unit}].mov` + scene_and_take + "\nfield unit text 1 a-z"
+  from = `name S{scene}[T{take}][_{unit}].mov` + scene_and_take_fields + "\nfield unit text 1 a-z"
   log = "scene,unit,take\n10,b,1\n11,,2\n12,,4\n13,,\n14,b,6\n15,,7\n"
   list = "S10.mov\nS11T02.mov\nS12T03.mov\nS13T05_a.mov\nS14T01_a.mov\nS15.mov\ns15t07.MOV\n"
   with_tool(() => {
-    expect run_logged_plan(from, slated_movie, log, list) == CommandResult {
+    expect run_plan(from, like_s12t03_mov, list, log) == CommandResult {
       exit_code: 1,
       stdout: """
         rename\tS10.mov\tS10T01.mov\t\ttake=1
@@ -696,7 +679,7 @@ test "a contradicted value is quoted, and a cell can't add a row or a column" wi
   noted = "name \{reel\}[_\{note\}]\nfield reel number 1\nfield note text 1+ a-z ,"
   log = "reel,note\n1,\"c\"\"d\"\n2,\"x\ny\tz\"\n"
   with_tool(() => {
-    expect run_logged_plan(noted, noted, log, "1_a,b\n2_a").stdout == """
+    expect run_plan(noted, noted, "1_a,b\n2_a", log).stdout == """
       hold\t1_a,b\t\tthe name has note="a,b", but the log has note="c\\"d"\t
       hold\t2_a\t\tthe name has note=a, but the log has note=x\u{fffd}y\u{fffd}z\t
 
@@ -718,7 +701,7 @@ test "no plan is printed if the log is bad, or lacks a field that's needed" with
   )
 
   with_tool(() => {
-    expect run_logged_plan(numbered_clip, slated_clip, log, "C001.mxf\n")
+    expect run_plan(like_c001_mxf, like_s12t03_mxf, "C001.mxf\n", log)
       == failure(u8(exit_code), message)
     expect run_command("plan from to --log gone") == failure(2, `"gone": no such file or folder`)
   })
@@ -727,7 +710,7 @@ test "no plan is printed if the log is bad, or lacks a field that's needed" with
 test "a clip that keeps its name may still gain a field" with scenarios {
   with_tool(() => {
     first_takes = "name S\{scene\}T01.mxf\nfield scene number 2"
-    expect run_logged_plan(first_takes, slated_clip, "scene,take\n12,1", "S12T01.mxf").stdout
+    expect run_plan(first_takes, like_s12t03_mxf, "S12T01.mxf", log: "scene,take\n12,1").stdout
       == "keep\tS12T01.mxf\tS12T01.mxf\t\ttake=1\n"
   })
 }
@@ -744,7 +727,7 @@ test "rows that belong to no clip are counted last, and aren't an error" with sc
   log = "reel,date,lab\n1,0105,L\n2,0106,\n3,0107,L\n,0108,L\n"
   list = "R001C001.tif\nR001C002.tif\nR002C001.tif\n"
   with_tool(() => {
-    expect run_logged_plan(from, to, log, list) == CommandResult {
+    expect run_plan(from, to, list, log) == CommandResult {
       stdout: """
         rename\tR001C001.tif\t0105_C001_L001.tiff\t\tdate=0105, lab=L
         rename\tR001C002.tif\t0105_C002_L001.tiff\t\tdate=0105, lab=L
@@ -762,7 +745,7 @@ test "a text key's zeros matter, and a clip with no row keeps its name taken" wi
   to = "name \{slate\}.mov\nfield slate number 3"
   log = "clip,slate\n001,2\n2,50\n003,000\n"
   with_tool(() => {
-    expect run_logged_plan(from, to, log, "001.mov\n002.mov\n003.mov\n") == CommandResult {
+    expect run_plan(from, to, "001.mov\n002.mov\n003.mov\n", log) == CommandResult {
       exit_code: 1,
       stdout: """
         hold\t001.mov\t\t002.mov would clash with the clip 002.mov\t
@@ -780,7 +763,7 @@ test "a printed plan with a log is the model's" (sheet: Sheet, clips: List<Foota
     with scenarios {
   names = clips.map(clip => clip.name())
   with_tool(() => {
-    printed = run_logged_plan(log_model.source, log_model.target, sheet.saved(), names.join("\n"))
+    printed = run_plan(log_model.source, log_model.target, names.join("\n"), log: sheet.saved())
     if sheet.refusal() is some(exit_code) {
       expect printed.exit_code == exit_code and printed.stdout == ""
     } else {
@@ -789,8 +772,6 @@ test "a printed plan with a log is the model's" (sheet: Sheet, clips: List<Foota
     }
   })
 }
-
-const scene_then_take = `name {scene}_{take}.mxf` + scene_and_take
 
 test "a clip is renamed in its folder, however that's spelled" with scenarios {
   list = """
@@ -801,7 +782,7 @@ test "a clip is renamed in its folder, however that's spelled" with scenarios {
     20_01.mxf/20_02.mxf
     """
   with_tool(() => {
-    expect run_plan(scene_then_take, slated_clip, list) == CommandResult {
+    expect run_plan(like_12_03_mxf, like_s12t03_mxf, list) == CommandResult {
       stdout: """
         rename\t./card1/12_03.mxf\t./card1/S12T03.mxf\t
         rename\t12_04.mxf\tS12T04.mxf\t
@@ -816,10 +797,11 @@ test "a clip is renamed in its folder, however that's spelled" with scenarios {
 }
 
 test "only the name is read or quoted, and a backslash ends no folder" with scenarios {
-  from = `name S{scene}[T{take}][_{camera}].mxf` + scene_and_take + "\nfield camera text 1 A-Z"
+  from =
+    `name S{scene}[T{take}][_{camera}].mxf` + scene_and_take_fields + "\nfield camera text 1 A-Z"
   list = "card1/S12T03.mxf\ncard1/S12T04_A.mxf\ncard1/S14.mxf\ncard1/Thumbs.db\ncard2\\S15T01.mxf\n"
   with_tool(() => {
-    expect run_plan(from, slated_clip, list) == CommandResult {
+    expect run_plan(from, like_s12t03_mxf, list) == CommandResult {
       exit_code: 1,
       stdout: """
         keep\tcard1/S12T03.mxf\tcard1/S12T03.mxf\t
@@ -838,7 +820,7 @@ test "only the name finds rows in a log" with scenarios {
   log = "Clip,Scene,Take\n1,12,1\n2,12,2\n4,14,1\n"
   list = "./card1/C001.mxf\n./card2/C002.mxf\n./card2/C003.mxf\n"
   with_tool(() => {
-    expect run_logged_plan(numbered_clip, slated_clip, log, list) == CommandResult {
+    expect run_plan(like_c001_mxf, like_s12t03_mxf, list, log) == CommandResult {
       exit_code: 1,
       stdout: """
         rename\t./card1/C001.mxf\t./card1/S12T01.mxf\tloses clip=1\tscene=12, take=1
@@ -872,8 +854,8 @@ test "a folder doesn't count toward the 255 bytes" with scenarios {
 }
 
 test "a dot in a folder begins no extension" with scenarios {
-  from = `name {scene}_{take}[.{ext}]` + scene_and_take + "\nfield ext text 3 a-z"
-  to = `name S{scene}T{take}` + scene_and_take
+  from = `name {scene}_{take}[.{ext}]` + scene_and_take_fields + "\nfield ext text 3 a-z"
+  to = `name S{scene}T{take}` + scene_and_take_fields
   with_tool(() => {
     expect run_plan(from, to, "day.1/12_03\nday.1/12_04.mov\n") == CommandResult {
       stdout: """
@@ -889,7 +871,7 @@ test "a dot in a folder begins no extension" with scenarios {
 
 test "read still takes a name with no folder" with scenarios {
   with_tool(() => {
-    scenarios.write_file("from", scene_then_take)
+    scenarios.write_file("from", like_12_03_mxf)
     expect run_command("read from card1/12_03.mxf")
       == failure(1, `expected scene (2 digits) at "card1/12_03.mxf"`)
   })
@@ -919,14 +901,14 @@ test "names clash whatever their folders are" with scenarios {
   other = each("", "./card1/", "card1//", "CARD1/", "/Volumes/Day 3/card1/", "card2/")
   list = "card1/12_03.mxf\n{other}12_03.mxf\ncard1/12_04.mxf\n{other}s12t04.MXF\n"
   with_tool(() => {
-    expect run_plan(scene_then_take, slated_clip, list).stdout == """
+    expect run_plan(like_12_03_mxf, like_s12t03_mxf, list).stdout == """
       hold\tcard1/12_03.mxf\t\tS12T03.mxf would clash with the clip {other}12_03.mxf
       hold\t{other}12_03.mxf\t\tS12T03.mxf would clash with the clip card1/12_03.mxf
       hold\tcard1/12_04.mxf\t\tS12T04.mxf would clash with the clip {other}s12t04.MXF
       hold\t{other}s12t04.MXF\t\texpected scene (2 digits) at "s12t04.MXF"
 
       """
-    expect run_plan(scene_then_take, slated_clip, "{other}12_03.mxf\n".repeat(2)).stdout
+    expect run_plan(like_12_03_mxf, like_s12t03_mxf, "{other}12_03.mxf\n".repeat(2)).stdout
       == "hold\t{other}12_03.mxf\t\tit's listed more than once\n".repeat(2)
   })
 }
@@ -934,7 +916,7 @@ test "names clash whatever their folders are" with scenarios {
 test "a folder is printed as it was listed, with all that a clash ignores" with scenarios {
   folder = each(" a. /", "e\u{301}/", "\u{200f}יום 3\u{200e}/", "\u{202a}a\u{202c}/", `a\"b/`)
   with_tool(() => {
-    expect run_plan(scene_then_take, slated_clip, "{folder}12_03.mxf\n{folder}S").stdout == """
+    expect run_plan(like_12_03_mxf, like_s12t03_mxf, "{folder}12_03.mxf\n{folder}S").stdout == """
       rename\t{folder}12_03.mxf\t{folder}S12T03.mxf\t
       hold\t{folder}S\t\texpected scene (2 digits) at "S"
 
@@ -945,7 +927,7 @@ test "a folder is printed as it was listed, with all that a clash ignores" with 
 test "a clip is held if its folder has a control character" with scenarios {
   control = each("\t", "\r", "\u{1b}", "\u{0}", "\u{85}")
   with_tool(() => {
-    printed = run_plan(scene_then_take, slated_clip, "a{control}b/12_03.mxf")
+    printed = run_plan(like_12_03_mxf, like_s12t03_mxf, "a{control}b/12_03.mxf")
     expect printed.stdout == "hold\ta\u{fffd}b/12_03.mxf\t\tits folder has a control character\n"
     expect printed.exit_code == 1
   })
@@ -960,7 +942,7 @@ test "a clip isn't given the name of a folder beside it" with scenarios {
     card2/S12T06.mxf/12_07.mxf
     """
   with_tool(() => {
-    expect run_plan(scene_then_take, slated_clip, list).stdout == """
+    expect run_plan(like_12_03_mxf, like_s12t03_mxf, list).stdout == """
       hold\tcard1/12_03.mxf\t\tS12T03.mxf would clash with a folder of that name
       rename\t./card1/S12T03.mxf/12_04.mxf\t./card1/S12T03.mxf/S12T04.mxf\t
       rename\tcard2/S12T05.mxf/12_05.mxf\tcard2/S12T05.mxf/S12T05.mxf\t
@@ -971,12 +953,10 @@ test "a clip isn't given the name of a folder beside it" with scenarios {
   })
 }
 
-const original: Str = embed "../examples/original.clips"
-
 test "a no-break space after a heading doesn't give a clip another camera's row" with scenarios {
   log = "Camera\u{a0},Reel,Clip,Scene,Take,Notes\nB,1,2,12,3,\n"
   with_tool(() => {
-    expect run_logged_plan(original, editorial, log, "A001C002.mov\n") == CommandResult {
+    expect run_plan(original, editorial, "A001C002.mov\n", log) == CommandResult {
       exit_code: 1,
       stdout: "hold\tA001C002.mov\t\tit isn't in the log\t\n",
       stderr: "0 to rename, 0 to keep, 1 to hold; 0 would lose information; "
@@ -988,7 +968,7 @@ test "a no-break space after a heading doesn't give a clip another camera's row"
 test "a plan warns if an ignored column may have been meant as a key" with scenarios {
   log = "Roll,Cam,Clip,Scene,Take,,\"Notes, sound\"\n1,B,2,12,3,,\n"
   with_tool(() => {
-    expect run_logged_plan(original, editorial, log, "B001C002.mov\n") == CommandResult {
+    expect run_plan(original, editorial, "B001C002.mov\n", log) == CommandResult {
       stdout: "rename\tB001C002.mov\tHL-012-3B.mov\tloses reel=1, clip=2\tscene=12, take=3\n",
       stderr: """
         the log has no column for camera, reel; ignoring Roll, Cam, "Notes, sound"
@@ -1003,7 +983,7 @@ test "a warning is one line, with the fields in the name's order and every headi
   from = original.replace(`{camera}{reel}`, `{reel}{camera}`)
   log = "Clip,\"Camera\nletter\",Scene,Take,Notes,Notes\n"
   with_tool(() => {
-    expect run_logged_plan(from, editorial, log, "").stderr == """
+    expect run_plan(from, editorial, "", log).stderr == """
       the log has no column for reel, camera; ignoring Camera\u{fffd}letter, Notes, Notes
       0 to rename, 0 to keep, 0 to hold; 0 would lose information
 
@@ -1014,7 +994,7 @@ test "a warning is one line, with the fields in the name's order and every headi
 test "joined logs can't swap scene and take" with scenarios {
   log = "Camera,Reel,Clip,Scene,Take\nA,1,2,12,3\nCamera,Reel,Clip,Take,Scene\nA,1,3,4,12\n"
   with_tool(() => {
-    expect run_logged_plan(original, editorial, log, "A001C002.mov\nA001C003.mov\n")
+    expect run_plan(original, editorial, "A001C002.mov\nA001C003.mov\n", log)
       == failure(2, "day.csv:3: these headings differ from those on line 1")
   })
 }
@@ -1024,7 +1004,7 @@ test "joined logs are read as one if their fields are in the same columns" with 
     + "\u{feff}CAMERA,reel,Clip,Scene,Take,Remarks\nA,1,3,12,4,\n"
   list = "A001C002.mov\nB001C002.mov\nA001C003.mov\n"
   with_tool(() => {
-    expect run_logged_plan(original, editorial, log, list) == CommandResult {
+    expect run_plan(original, editorial, list, log) == CommandResult {
       exit_code: 1,
       stdout: """
         hold\tA001C002.mov\t\tit isn't in the log\t
@@ -1039,7 +1019,7 @@ test "joined logs are read as one if their fields are in the same columns" with 
 
 test "a zero-width space in a name line doesn't go into every new name" with scenarios {
   with_tool(() => {
-    expect run_plan(scene_then_take, slated_clip.replace("T", "\u{200b}T"), "12_03.mxf\n")
+    expect run_plan(like_12_03_mxf, like_s12t03_mxf.replace("T", "\u{200b}T"), "12_03.mxf\n")
       == failure(1, "to:1: fixed text can't contain an invisible character (U+200B)")
   })
 }
@@ -1072,7 +1052,7 @@ test "a listed folder isn't renamed, or given a clip, even if .. follows it" wit
     b/15_01.mxf/15_02.mxf
     """
   with_tool(() => {
-    expect run_plan(scene_then_take, slated_clip, list) == CommandResult {
+    expect run_plan(like_12_03_mxf, like_s12t03_mxf, list) == CommandResult {
       exit_code: 1,
       stdout: """
         hold\t./12_03.mxf\t\tit's a folder
