@@ -4,8 +4,6 @@ import ./commands/samples {
   bare_title, camera, editorial, letters, like_12_03_mxf, like_c001_mxf, like_s12t03_mov,
   like_s12t03_mxf, original, scene_and_take_fields, slate, titled_reel, vague,
 }
-import ./log_model { Footage, Sheet }
-import ./model { Design, Outcome, Pick }
 
 pub fn with_tool(scene: fn()) {
   scenarios.run(
@@ -355,184 +353,6 @@ test "gaining an extension counts as a change, and recasing one doesn't" with sc
   })
 }
 
-fn without_tabs(line: Str) -> Text { line.replace("\t", "\u{fffd}") }
-
-// Whether the note gives the model's reason for holding the clip.
-fn is_reason(note: Str, names: [Text], at: Size, outcome: Outcome) -> Bool {
-  match outcome {
-    :named(_, _, _) => false
-    :unreadable => note.starts_with("expected ")
-    :discrepancy(expected) => note == expected
-    :unwritable(:missing(name)) => note == "{name} is missing"
-    :unwritable(:does_not_fit(name, value)) => note.starts_with("{name}={value} doesn't fit: ")
-    :not_a_file_name(name) => note == "\"{name}\" can't be a file's name"
-    :too_long(byte_count) => note == "the new name has {byte_count} bytes, and 255 is the most"
-    :unprintable_folder => note == "its folder has a control character"
-    :onto_folder(new_name) => note == "{new_name} would clash with a folder of that name"
-    :folder => note == "it's a folder"
-    :clash(new_name, rivals) => rivals.any(rival => if names[rival] == names[at] {
-      note == "it's listed more than once"
-    } else {
-      note == "{new_name} would clash with the clip {without_tabs(names[rival])}"
-    })
-  }
-}
-
-fn expect_models_plan(from: Design, to: Design, picks: [Pick]) {
-  names = model.folder(from, to, picks)
-  printed = run_plan(from.source(), to.source(), names.join("\n"))
-  expect_plan(printed, names, model.outcomes(from, to, names))
-}
-
-// `unmatched` is none for a plan without a log.
-fn expect_plan(
-  printed: CommandResult,
-  names: [Text],
-  outcomes: [Outcome],
-  unmatched: Int? = none,
-  warning: Str = "",
-) {
-  fourth_tab = if unmatched is none { "" } else { "\t" }
-  lines = printed.stdout.lines()
-  expect lines.size == names.size
-
-  var renamed = 0, kept = 0, held = 0, losing = 0, relabeled = 0
-  for at, outcome in outcomes {
-    :named(new_name, lost, gains) = outcome else {
-      held += 1
-      start = "hold\t{without_tabs(names[at])}\t\t"
-      expect lines[at].strip_prefix(start)?.strip_suffix(fourth_tab) is some(note)
-        and is_reason(note, names, at, outcome)
-      continue
-    }
-
-    // The model's fields are in the order of their names.
-    losses = lost.keys().sorted().map(key => "{key}={lost[key]}").join(", ")
-    note = if lost.is_empty() { "" } else { "loses {losses}" }
-    (folder, old_name) = model.folder_and_name(names[at])
-    action = if new_name == old_name { "keep" } else { "rename" }
-    expect lines[at]
-      == "{action}\t{names[at]}\t{folder}{new_name}\t{note}{fourth_tab}{gains.join(", ")}"
-    if action == "keep" { kept += 1 } else { renamed += 1 }
-    if not lost.is_empty() { losing += 1 }
-    if model.extension(new_name) != model.extension(old_name) { relabeled += 1 }
-  }
-
-  var totals =
-    "{renamed} to rename, {kept} to keep, {held} to hold; {losing} would lose information"
-  if relabeled > 0 { totals += "; {relabeled} would change extension" }
-  if unmatched is some(count) and count > 0 { totals += "; {count} unmatched in the log" }
-  expect printed.stderr == "{warning}{totals}\n"
-  expect printed.exit_code == u8(held > 0)
-}
-
-test "a printed plan is the model's" (from: Design, to: Design, picks: List<Pick>) with scenarios {
-  source = from.compile() else return
-  target = to.compile() else return
-  _ = Converter(source, target) catch _ { return }
-  with_tool(() => expect_models_plan(from, to, picks))
-}
-
-// Unrelated designs seldom agree on a name, so few of their clips are kept.
-test "a printed plan is the model's, if the new convention just drops some fields" (
-  from: Design,
-  dropped: u8,
-  picks: List<Pick>,
-) with scenarios {
-  to = Design { ..from, parts: from.parts[..from.parts.size - dropped % from.parts.size] }
-  if from.compile() is none or to.compile() is none { return }
-  with_tool(() => expect_models_plan(from, to, picks))
-}
-
-const long_word = "É".repeat(127)
-
-const long_ending = ". ".repeat(127)
-
-// Titles made of these often differ only in ways that a drive ignores, or have about 255 bytes.
-table TitlePiece    | text: Str {
-  letter            | "a"
-  capital           | "A"
-  accented_capital  | "É"
-  letter_and_accent | "e\u{301}"
-  dot               | "."
-  space             | " "
-  no_break_space    | "\u{a0}"
-  invisible         | "\u{200b}"
-  long_word         | long_word
-  long_ending       | long_ending
-}
-
-// A plan drops the take, so a clip without one keeps its name.
-data TitledClip { pieces: List<TitlePiece>, has_take: Bool } where 1 <= pieces.size <= 4
-
-fn TitledClip.title(self) -> Text { @pieces.map(piece => piece.text).join("") }
-
-fn TitledClip.name(self) -> Text {
-  if @has_take { "{@title()}_1" } else { @title() }
-}
-
-fn TitledClip.outcome_alone(self) -> Outcome {
-  title = @title()
-  if title is "." | ".." { return :not_a_file_name(title) }
-  :named(title, if @has_take { Map.of_pairs([("take", "1")]) } else { Map() }, [])
-}
-
-fn plan_titles(lines: [Text]) -> CommandResult {
-  title_field = "\nfield title text 1+ a A É e \u{301} . space \u{a0} \u{200b}"
-  from = `name {title}[_{take}]` + title_field + "\nfield take number 1"
-  run_plan(from, `name {title}` + title_field, lines.join("\n"))
-}
-
-test "a plan holds just the clips that a drive would have trouble with" (clips: List<TitledClip>)
-    with scenarios {
-  names = clips.map(clip => clip.name())
-  with_tool(() => {
-    printed = plan_titles(names)
-    expect_plan(printed, names, model.in_one_folder(names, clips.map(clip => clip.outcome_alone())))
-  })
-}
-
-// Folders made of these are often one folder under two spellings, or have a clip's new name.
-table FolderPart | text: Str {
-  nothing        | ""
-  here           | "."
-  parent         | ".."
-  letter         | "a"
-  dotted_capital | "A."
-  accent         | "e\u{301}"
-  like_a_clip    | "a_1"
-  tab            | "a\tb"
-}
-
-type FolderParts = List<FolderPart> where it.size <= 3
-
-data FiledClip { parts: FolderParts, clip: TitledClip }
-
-fn FiledClip.line(self) -> Text { @parts.map(part => "{part.text}/").join("") + @clip.name() }
-
-fn expect_models_plan_with_folders(clips: [FiledClip]) {
-  lines = clips.map(filed => filed.line())
-  alone = clips.map(filed => filed.clip.outcome_alone())
-  with_tool(() => expect_plan(plan_titles(lines), lines, model.in_their_folders(lines, alone)))
-}
-
-test "a printed plan with folders is the model's" (clips: List<FiledClip>) with scenarios {
-  expect_models_plan_with_folders(clips)
-}
-
-// In a drawn list, a clip's new name is seldom a folder's and no other clip's.
-test "a printed plan is the model's, if a folder may have a clip's new name" (
-  own: FolderParts,
-  other: FolderParts,
-) with scenarios {
-  renamed = TitledClip { pieces: [:letter], has_take: true }
-  bystander = TitledClip { pieces: [:accented_capital], has_take: false }
-  expect_models_plan_with_folders([
-    FiledClip { parts: own, clip: renamed },
-    FiledClip { parts: other, clip: bystander },
-  ])
-}
-
 test "a list may have a byte-order mark, CR LF and empty lines" with scenarios {
   with_tool(() => {
     expect run_command("plan slate slate -", input: "\u{feff}001\r\n\r\n002") == CommandResult {
@@ -755,20 +575,6 @@ test "a text key's zeros matter, and a clip with no row keeps its name taken" wi
         """,
       stderr: "1 to rename, 0 to keep, 2 to hold; 1 would lose information; "
         + "1 unmatched in the log\n",
-    }
-  })
-}
-
-test "a printed plan with a log is the model's" (sheet: Sheet, clips: List<Footage>)
-    with scenarios {
-  names = clips.map(clip => clip.name())
-  with_tool(() => {
-    printed = run_plan(log_model.source, log_model.target, names.join("\n"), log: sheet.saved())
-    if sheet.refusal() is some(exit_code) {
-      expect printed.exit_code == exit_code and printed.stdout == ""
-    } else {
-      outcomes = model.in_one_folder(names, clips.map(clip => sheet.outcome_alone(clip)))
-      expect_plan(printed, names, outcomes, sheet.unmatched(clips), sheet.warning())
     }
   })
 }

@@ -289,11 +289,12 @@ fn outcome_alone(from: Design, to: Design, name: Str) -> Outcome {
 }
 
 pub fn outcomes(from: Design, to: Design, names: [Text]) -> List<Outcome> {
-  in_one_folder(names, names.map(name => outcome_alone(from, to, name)))
+  judge_names(names, names.map(name => outcome_alone(from, to, name)))
 }
 
-// What happens to each clip on a drive, given what the two conventions make of it.
-pub fn in_one_folder(names: [Text], alone: [Outcome]) -> List<Outcome> {
+// Given what the two conventions make of each name, holds those whose new name clashes with another
+// clip's or is too long. It takes bare names, since their folders make no difference to that.
+pub fn judge_names(names: [Text], alone: [Outcome]) -> List<Outcome> {
   List.filled_by(names.size, at => {
     :named(wanted, _, _) = alone[at] else return alone[at]
     var rivals = List<Size>()
@@ -337,24 +338,24 @@ pub fn is_passed_through(lines: [Text], path: Str) -> Bool {
   })
 }
 
-// What happens to each line of a list. Names clash as they would if they were all in one folder.
-pub fn in_their_folders(lines: [Text], alone: [Outcome]) -> List<Outcome> {
+// Judges the lines' names, and then holds the clips that a folder gets in the way of.
+pub fn judge_lines(lines: [Text], alone: [Outcome]) -> List<Outcome> {
   clips = lines.map(line => folder_and_name(line))
-  together = in_one_folder(clips.map(clip => copy clip.1), alone)
+  by_name = judge_names(clips.map(clip => copy clip.1), alone)
   List.filled_by(lines.size, at => {
-    :named(wanted, _, _) = together[at] else return together[at]
+    :named(wanted, _, _) = by_name[at] else return by_name[at]
     (own_folder, name) = clips[at]
     if own_folder.has('\t') { return :unprintable_folder }
-    if wanted == name { return together[at] }
+    if wanted == name { return by_name[at] }
     if is_passed_through(lines, "{own_folder}{wanted}") { return :onto_folder(wanted) }
-    if is_passed_through(lines, lines[at]) { :folder } else { together[at] }
+    if is_passed_through(lines, lines[at]) { :folder } else { by_name[at] }
   })
 }
 
-// What a folder may hold: clips under either design, and ones whose names were mistyped.
+// What a list may have: clips under either design, and ones whose names were mistyped.
 pub type Pick = old_clip(u16) | new_clip(u16) | mistyped(clip: u16, slip: u16)
 
-pub fn folder(from: Design, to: Design, picks: [Pick]) -> List<Text> {
+pub fn picked_names(from: Design, to: Design, picks: [Pick]) -> List<Text> {
   old_clips = from.clips()
   new_clips = to.clips()
   names = picks.map(pick => match pick {
@@ -376,7 +377,7 @@ test "a plan renames every clip that can be, and no other" (
 ) {
   source = from.compile() else return
   target = to.compile() else return
-  names = folder(from, to, picks)
+  names = picked_names(from, to, picks)
   expected = outcomes(from, to, names)
   connection = Converter(source, target) catch _ {
     expect expected.all(outcome => outcome is :unreadable | :unwritable(_))
