@@ -1,7 +1,7 @@
 // Checking a convention, and writing and reading one name by it.
 import server/scenarios { CommandResult, run_command }
 import ../main { failure, run_plan, with_tool }
-import ./samples { bare_title, like_12_03_mxf, like_s12t03_mxf }
+import ./samples { bare_title, like_12_03_mxf, like_s12t03_mxf, nested }
 
 test "a convention is checked, and writes and reads a name" with scenarios {
   with_tool(() => {
@@ -11,6 +11,16 @@ test "a convention is checked, and writes and reads a name" with scenarios {
       == CommandResult { stdout: "A007_S12_CU.mov\n" }
     expect run_command("read camera A007_S12_CU.mov")
       == CommandResult { stdout: "camera=A\nreel=7\nscene=12\nshot=close up\n" }
+  })
+}
+
+test "nested optional parts are written from fields in any order, and read" with scenarios {
+  with_tool(() => {
+    scenarios.write_file("show", nested)
+    expect run_command("write show 'shot=close up' take=3 scene=120 reel=7")
+      == CommandResult { stdout: "#007_S120T03_CU.mov\n" }
+    expect run_command("read show '#000_S120T03_CU.mov'")
+      == CommandResult { stdout: "reel=0\nscene=120\ntake=3\nshot=close up\n" }
   })
 }
 
@@ -25,6 +35,21 @@ test "no command accepts an ambiguous convention" with scenarios {
   reason = `the end of a can't be determined: "xxx" could be (a=x, b=xx) or (a=xx, b=x)`
   with_tool(() => {
     expect run_command(command) == failure(1, "vague:1: {reason}")
+  })
+}
+
+test "optional parts that look alike are refused, on the name's line" with scenarios {
+  alike = """
+    field unit text 1 A-Z
+    field scene number 1
+    field take number 1
+    name \{unit\}[_\{scene\}][_\{take\}].mov
+    """
+  reason = "it can't be determined whether the part with scene is there: "
+    + `"A_1.mov" could be (unit=A, scene=1) or (unit=A, take=1)`
+  with_tool(() => {
+    scenarios.write_file("show", alike)
+    expect run_command("check show") == failure(1, "show:4: {reason}")
   })
 }
 

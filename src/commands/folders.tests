@@ -213,3 +213,29 @@ test "a listed folder may be kept, and its names still clash" with scenarios {
     }
   })
 }
+
+test "a line with several faults is held for the first of them" with scenarios {
+  from = "name \{title\}_\{take\}\nfield title text 1+ a-z\nfield take number 1"
+  to = "name HL_\{title\}.mov\nfield title text 1+ a-z"
+  long = "a".repeat(249)
+  list = "x\ty/e_1\ne_2\nx\ty/{long}_1\nx\ty/b_1\nx\ty/HL_b.mov/\nc_1\nc_1/\nHL_c.mov/\nd_1\nd_1/\n"
+  with_tool(() => {
+    expect run_plan(from, to, list) == CommandResult {
+      exit_code: 1,
+      stdout: """
+        hold\tx\u{fffd}y/e_1\t\tHL_e.mov would clash with the clip e_2
+        hold\te_2\t\tHL_e.mov would clash with the clip x\u{fffd}y/e_1
+        hold\tx\u{fffd}y/{long}_1\t\tthe new name has 256 bytes, and 255 is the most
+        hold\tx\u{fffd}y/b_1\t\tits folder has a control character
+        hold\tx\u{fffd}y/HL_b.mov/\t\tit's a folder, with no name after it
+        hold\tc_1\t\tHL_c.mov would clash with a folder of that name
+        hold\tc_1/\t\tit's a folder, with no name after it
+        hold\tHL_c.mov/\t\tit's a folder, with no name after it
+        hold\td_1\t\tit's a folder
+        hold\td_1/\t\tit's a folder, with no name after it
+
+        """,
+      stderr: "0 to rename, 0 to keep, 10 to hold; 0 would lose information\n",
+    }
+  })
+}

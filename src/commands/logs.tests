@@ -2,8 +2,7 @@
 import server/scenarios { CommandResult, run_command }
 import ../main { failure, run_plan, with_tool }
 import ./samples {
-  camera, editorial, like_c001_mxf, like_s12t03_mov, like_s12t03_mxf, original,
-  scene_and_take_fields,
+  editorial, like_c001_mxf, like_s12t03_mov, like_s12t03_mxf, original, scene_and_take_fields,
 }
 
 test "clips are named from a log as a spreadsheet saves it, and may share a row" with scenarios {
@@ -210,6 +209,27 @@ test "a no-break space after a heading doesn't give a clip another camera's row"
   })
 }
 
+test "a heading, a value, fixed text and a clash each treat unusual spaces their own way"
+    with scenarios {
+  from = "name C\{clip\}.mov\nfield clip number 3"
+  to = "name \{title\}\u{2003}\{clip\}.mov\nfield title text 1+ a-z \u{a0}\nfield clip number 3"
+  log = "\u{2003}Clip\u{200b},Title\n1, dawn \n2,dusk\u{a0}\n3,noon\n"
+  stray = "NOON\u{2003}003.mov.\u{2003}"
+  with_tool(() => {
+    expect run_plan(from, to, "C001.mov\nC002.mov\nC003.mov\n{stray}\n", log) == CommandResult {
+      exit_code: 1,
+      stdout: """
+        rename\tC001.mov\tdawn\u{2003}001.mov\t\ttitle=dawn
+        rename\tC002.mov\tdusk\u{a0}\u{2003}002.mov\t\ttitle=dusk\u{a0}
+        hold\tC003.mov\t\tnoon\u{2003}003.mov would clash with the clip {stray}\t
+        hold\t{stray}\t\texpected "C" at "{stray}"\t
+
+        """,
+      stderr: "2 to rename, 0 to keep, 2 to hold; 0 would lose information\n",
+    }
+  })
+}
+
 test "a plan warns if an ignored column may have been meant as a key" with scenarios {
   log = "Roll,Cam,Clip,Scene,Take,,\"Notes, sound\"\n1,B,2,12,3,,\n"
   with_tool(() => {
@@ -258,6 +278,28 @@ test "joined logs are read as one if their fields are in the same columns" with 
 
         """,
       stderr: "2 to rename, 0 to keep, 1 to hold; 2 would lose information\n",
+    }
+  })
+}
+
+test "later headings add nothing to the warning, and a row that names one field twice is data"
+    with scenarios {
+  log = """
+    Cam,Reel,Clip,Take,Scene,Notes
+    A,1,2,3,12,take
+    Unit,REEL,clip,take,scene,Remarks
+    A,1,3,4,12,
+    take,1,9,1,14,Take
+    """
+  with_tool(() => {
+    expect run_plan(original, editorial, "A001C002.mov\nA001C003.mov\n", log) == CommandResult {
+      stdout: """
+        rename\tA001C002.mov\tHL-012-3A.mov\tloses reel=1, clip=2\tscene=12, take=3
+        rename\tA001C003.mov\tHL-012-4A.mov\tloses reel=1, clip=3\tscene=12, take=4
+
+        """,
+      stderr: "the log has no column for camera; ignoring Cam, Notes\n"
+        + "2 to rename, 0 to keep, 0 to hold; 2 would lose information; 1 unmatched in the log\n",
     }
   })
 }

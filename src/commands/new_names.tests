@@ -1,7 +1,9 @@
 // The new names that a plan refuses: those that clash, are too long, or name no file.
 import server/scenarios { CommandResult, run_command }
 import ../main { run_plan, with_tool }
-import ./samples { bare_title, camera, letters, like_12_03_mxf, like_s12t03_mxf, titled_reel }
+import ./samples {
+  bare_title, camera, letters, like_12_03_mxf, like_s12t03_mxf, scene_and_take_fields, titled_reel,
+}
 
 const any_title = "name \{title\}\nfield title text 1+ a-z A-Z . space"
 const prefixed = "name PREFIX_\{a\}.mov\nfield a text 1+ a-z A-Z é"
@@ -18,6 +20,26 @@ test "a change of case is a rename, and a name that's listed twice is held" with
 
         """,
       stderr: "1 to rename, 0 to keep, 2 to hold; 0 would lose information\n",
+    }
+  })
+}
+
+test "two clips can't swap names" with scenarios {
+  swapped = `name {take}_{scene}.mxf` + scene_and_take_fields
+  list = "01_02.mxf\n02_01.mxf\n03_03.mxf\n04_05.mxf\n04_05.mxf\n06_07.mxf\n"
+  with_tool(() => {
+    expect run_plan(like_12_03_mxf, swapped, list) == CommandResult {
+      exit_code: 1,
+      stdout: """
+        hold\t01_02.mxf\t\t02_01.mxf would clash with the clip 02_01.mxf
+        hold\t02_01.mxf\t\t01_02.mxf would clash with the clip 01_02.mxf
+        keep\t03_03.mxf\t03_03.mxf\t
+        hold\t04_05.mxf\t\tit's listed more than once
+        hold\t04_05.mxf\t\tit's listed more than once
+        rename\t06_07.mxf\t07_06.mxf\t
+
+        """,
+      stderr: "1 to rename, 1 to keep, 4 to hold; 0 would lose information\n",
     }
   })
 }

@@ -1,7 +1,7 @@
 // How a plan reads its list, and what its rows, notes and totals say.
 import server/scenarios { CommandResult, run_command }
 import ../main { failure, run_plan, with_tool }
-import ./samples { camera, like_12_03_mxf, like_s12t03_mov, scene_and_take_fields }
+import ./samples { camera, like_12_03_mxf, like_s12t03_mov, nested, scene_and_take_fields }
 
 const card: Str = embed "../../examples/card.txt"
 
@@ -59,6 +59,32 @@ test "every field that a clip loses is printed, in the old name's order" with sc
 
         """,
       stderr: "2 to rename, 0 to keep, 0 to hold; 2 would lose information\n",
+    }
+  })
+}
+
+test "a clip loses an optional part that it can't fill, and is held if a value doesn't fit one"
+    with scenarios {
+  from = """
+    name \{reel\}[_\{shot\}][_S\{scene\}][T\{take\}].mov
+    field reel number 1
+    field scene number 2
+    field take number 1+
+    field shot codes
+      wide = wide
+    """
+  list = "1_wide_S12.mov\n2_wide_S12T3.mov\n3T4.mov\n4_S12T100.mov\n"
+  with_tool(() => {
+    expect run_plan(from, nested, list) == CommandResult {
+      exit_code: 1,
+      stdout: """
+        rename\t1_wide_S12.mov\t#001.mov\tloses shot=wide, scene=12
+        rename\t2_wide_S12T3.mov\t#002_S12T03_W.mov\t
+        rename\t3T4.mov\t#003.mov\tloses take=4
+        hold\t4_S12T100.mov\t\ttake=100 doesn't fit: it must be an unpadded number up to 99
+
+        """,
+      stderr: "3 to rename, 0 to keep, 1 to hold; 2 would lose information\n",
     }
   })
 }

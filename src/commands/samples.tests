@@ -12,6 +12,17 @@ pub const letters = "name \{a\}\nfield a text 1+ a-z A-Z é"
 pub const bare_title = "name \{title\}\nfield title text 1+ a-z ."
 pub const titled_reel = "name \{title\}_\{reel\}\nfield title text 1+ a-z .\nfield reel number 1"
 
+// It has one optional part inside another.
+pub const nested = """
+  name \\#\{reel\}[_S\{scene\}T\{take\}[_\{shot\}]].mov
+  field reel number 3
+  field scene number 1+
+  field take number 2
+  field shot codes
+    W = wide
+    CU = close up
+  """
+
 // The lines that follow a name line with these two fields.
 pub const scene_and_take_fields = "\nfield scene number 2\nfield take number 2"
 
