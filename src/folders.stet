@@ -1,6 +1,6 @@
 // The folders that a list shows, as far as their spelling tells.
 import ./listing { folder_in }
-import ./plan { file_key }
+import ./same_name { file_key }
 
 // A tree, so that a deep path takes no more room than its parts do. Each folder has a number.
 pub type Folders {

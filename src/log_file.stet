@@ -4,6 +4,7 @@ import unicode
 import ./field { Field, Fields }
 import ./pattern { Pattern, required_fields }
 import ./shot_log { LogRow, ShotLog }
+import ./unseen { is_space_or_invisible }
 
 pub data BadLog { line: Int?, message: Text }
 
@@ -72,9 +73,7 @@ fn next_row(edit input: csv.Reader) -> List<Text>? {
   }
 }
 
-fn as_heading(cell: Str) -> Str {
-  unicode.trim_where(cell, char => char.is_space() or unicode.is_default_ignorable(char))
-}
+fn as_heading(cell: Str) -> Str { unicode.trim_where(cell, is_space_or_invisible) }
 
 // The name of the field that a heading would stand for.
 fn name_in_heading(cell: Str) -> Text { as_heading(cell).lower_ascii() }

@@ -1,10 +1,10 @@
 // Decides which clips of a list can be renamed.
-import unicode
 import ./convention { NotAFileName }
 import ./converter { Converted, Converter }
 import ./folders { Folders }
 import ./listing { folder_in, name_in }
 import ./reader { Mismatch }
+import ./same_name { file_key }
 import ./shot_log { Discrepancy }
 import ./writer { Unwritable }
 
@@ -23,38 +23,6 @@ pub type Obstacle =
   | unprintable_folder  // It has a control character, so a row can't show it as it was listed.
   | onto_folder(new_name: Text)  // `mv` would move the clip into the folder that has this name.
   | folder  // The list shows that the line is a folder itself.
-
-// Names with the same key may be the same file, since a drive may ignore case. Invisible characters
-// don't count either, as one may have come from the list, like a byte-order mark where two meet.
-pub fn file_key(name: Str) -> Text {
-  visible = without_ending(name.char_list()).filter(char => not unicode.is_default_ignorable(char))
-  unicode.name_key(Text.from_chars(visible))
-}
-
-// Windows drops the dots and spaces at a name's end. Other kinds of space and invisible characters
-// go with them, so that nothing which the key ignores can hide a dot.
-fn without_ending(name: [Char]) -> [Char] {
-  last = name.find_last_where(char => {
-    not (char == '.' or char.is_space() or unicode.is_default_ignorable(char))
-  })
-
-  if last is some(at) { name[..=at] } else { [] }
-}
-
-// The claims about clashes compare keys, so by this they also cover names like `a` and `a. .`.
-pub proof fn final_dots_and_spaces_are_ignored(one: Str, other: Str, stem: [Char]) {
-  require has_stem(one.char_list(), stem), has_stem(other.char_list(), stem)
-  claim file_key(one) == file_key(other)
-
-  prove without_ending(one.char_list()) == without_ending(other.char_list())
-}
-
-// Whether the name is the stem, followed by any number of dots and spaces.
-spec fn has_stem(name: [Char], stem: [Char]) -> Bool {
-  stem.size <= name.size
-    and name[..stem.size] == stem
-    and every at in stem.size..name.size { name[at] is '.' | ' ' }
-}
 
 // The key of the name that a listed clip has now. A line that ends in `/` takes up no name.
 pub fn taken_key(line: Str) -> Text? {

@@ -6,7 +6,8 @@ import ./field { Fields, as_list_item }
 import ./folders { Folders }
 import ./listing { folder_in, name_in }
 import ./pattern { required_fields }
-import ./plan { Obstacle, file_key, taken_key }
+import ./plan { Obstacle, taken_key }
+import ./same_name { file_key }
 import ./wording
 
 pub type Action = rename | keep | hold
