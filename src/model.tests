@@ -386,7 +386,10 @@ test "a plan renames every clip that can be, and no other" (
 
   for at, decision in plan.decide(connection, names) {
     match expected[at] {
-      :named(name, lost, _) => expect decision == :rename(Converted { name, lost, gained: Map() })
+      :named(name, lost, _) => {
+        new = Converted { name, lost, gained: Map() }
+        expect decision == if name == names[at] { :keep(new) } else { :rename(new) }
+      }
       :unreadable => expect decision is :hold(:unreadable(_))
       :unwritable(problem) => expect decision == :hold(:unwritable(problem))
       :discrepancy(_) => panic("there's no log")

@@ -7,7 +7,7 @@ fn planned(target: Str, names: Str) -> Text {
   converter = Converter(description.compile(`name {a}_{b}` + fields), description.compile(target))
   outcomes = decide(converter, names.split(',').filter(name => name != "").map(name => copy name))
     .map(decision => match decision {
-      :rename(new) => new.name
+      :rename(new) | :keep(new) => new.name
       :hold(:unreadable(_)) => "unreadable"
       :hold(:discrepancy(_)) => panic("there's no log")
       :hold(:unwritable(_)) => "unwritable"
@@ -15,7 +15,7 @@ fn planned(target: Str, names: Str) -> Text {
       :hold(:clash(_, rival)) => "clash:{rival}"
       :hold(:too_long(byte_count)) => "long:{byte_count}"
       :hold(:unprintable_folder) => "unprintable"
-      :hold(:onto_folder(_) | :folder) => "folder"
+      :hold(:ends_in_slash | :onto_folder(_) | :listed_folder) => "folder"
     })
 
   outcomes.join(" ")

@@ -127,8 +127,8 @@ pub fn rows(converter: Converter, lines: [Text]) -> List<Row> {
     folder = folder_in(lines[at])
     old_name = name_in(lines[at])
     match decisions[at] {
-      :rename(new) => Row {
-        action: if new.name == old_name { :keep } else { :rename },
+      :rename(new) | :keep(new) => Row {
+        action: if decisions[at] is :keep(_) { :keep } else { :rename },
         folder,
         old_name,
         new_name: new.name,
@@ -161,7 +161,7 @@ fn loss_note(lost: Fields) -> Text {
 
 fn explain(converter: Converter, lines: [Text], at: Size, obstacle: Obstacle) -> Text {
   match obstacle {
-    :unreadable(_) if name_in(lines[at]).is_empty() => "it's a folder, with no name after it"
+    :ends_in_slash => "it's a folder, with no name after it"
     :unreadable(problem) => wording.mismatch(converter.source.pattern, problem)
     :discrepancy(problem) => wording.discrepancy(problem)
     :unwritable(problem) => wording.unwritable(converter.target.pattern, problem)
@@ -172,7 +172,7 @@ fn explain(converter: Converter, lines: [Text], at: Size, obstacle: Obstacle) ->
       "the new name has {byte_count} bytes, and {plan.max_name_bytes} is the most"
     :unprintable_folder => "its folder has a control character"
     :onto_folder(new_name) => "{new_name} would clash with a folder of that name"
-    :folder => "it's a folder"
+    :listed_folder => "it's a folder"
   }
 }
 
