@@ -2,7 +2,6 @@
 import ./convention { Convention, Written, is_divided }
 import ./field { Fields, are_compatible, is_difference, is_part_of }
 import ./listing { name_in }
-import ./pattern { required_fields }
 import ./shot_log { ShotLog }
 
 pub type Converter {
@@ -30,8 +29,7 @@ pub fn Converter.new(
 
   var known = Set.of(source.pattern.field_names())
   if log is some(shots) { known.extend(shots.value_names) }
-  needed = required_fields(target.pattern.steps, 0, target.pattern.steps.size)
-  unknown = needed.filter(name => not known.has(name))
+  unknown = target.pattern.required_field_names().filter(name => not known.has(name))
   if not unknown.is_empty() { fail NoSourceFor { names: unknown } }
   Converter { source, target, log }
 }

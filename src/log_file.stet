@@ -2,7 +2,7 @@
 import csv
 import unicode
 import ./field { Field, Fields }
-import ./pattern { Pattern, required_fields }
+import ./pattern { Pattern }
 import ./shot_log { LogRow, ShotLog }
 import ./unseen { is_space_or_invisible }
 
@@ -17,7 +17,7 @@ pub fn parse(contents: [u8], source: Pattern, target: Pattern) -> ShotLog {
   first_line = input.line
   columns = find_columns(headings, first_line, source, target)
   names = columns.map(column => copy column.field.name)
-  possible_keys = required_fields(source.steps, 0, source.steps.size)
+  possible_keys = source.required_field_names()
   key_names = names.filter(name => possible_keys.has(name))
   if key_names.is_empty() {
     fail BadLog {
@@ -50,7 +50,8 @@ pub fn parse(contents: [u8], source: Pattern, target: Pattern) -> ShotLog {
   }
 
   value_names = names.filter(name => not possible_keys.has(name))
-  ShotLog(key_names, value_names, rows, ignored_headings(headings, known))
+  missing_keys = possible_keys.filter(name => not names.has(name))
+  ShotLog(key_names, value_names, rows, missing_keys, ignored_headings(headings, known))
 }
 
 fn as_text(contents: [u8]) -> Str {

@@ -13,6 +13,7 @@ test "a column is a key, holds values or is ignored" {
   log = sample_log("\u{feff}\"TAKE\",Notes, Reel ,,scene,notes,\r\n1,a,2,b,3,c,d\r\n")
   expect log.key_names == ["reel"]
   expect log.value_names == ["take", "scene"]
+  expect log.missing_keys == ["camera"] and log.ignored_headings == ["Notes", "notes"]
   expect listed_rows(log) == ["2: take=1, reel=2, scene=3"]
 }
 

@@ -95,6 +95,9 @@ pub fn Pattern.field_names(self) -> List<Text> {
   @steps.filter_map(step => if step is :piece(:field(found)) { found.name } else { none })
 }
 
+// The fields that every name has.
+pub fn Pattern.required_field_names(self) -> List<Text> { required_fields(@steps, 0, @steps.size) }
+
 // The names of the fields in a run of steps, apart from those in its optional parts.
 pub fn required_fields(steps: [Step], start: Size, end: Size) -> List<Text> {
   proved require end <= steps.size

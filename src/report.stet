@@ -5,7 +5,6 @@ import ./converter { Converter }
 import ./field { Fields, as_list_item }
 import ./folders { Folders }
 import ./listing { folder_in, name_in }
-import ./pattern { required_fields }
 import ./plan { Obstacle, taken_key }
 import ./same_name { file_key }
 import ./wording
@@ -203,11 +202,10 @@ fn printed_folder(folder: Str) -> Text {
 // If an ignored column was meant as a key, then a clip may have been given another clip's row.
 pub fn log_warning(converter: Converter) -> Text? {
   log = try converter.log
-  steps = converter.source.pattern.steps
-  missing = required_fields(steps, 0, steps.size).filter(name => not log.key_names.has(name))
-  if missing.is_empty() or log.ignored_headings.is_empty() { return none }
+  if log.missing_keys.is_empty() or log.ignored_headings.is_empty() { return none }
   ignored = log.ignored_headings.map(heading => as_list_item(heading)).join(", ")
-  "the log has no column for {missing.join(", ")}; ignoring {replace_control_chars(ignored)}"
+  missing = log.missing_keys.join(", ")
+  "the log has no column for {missing}; ignoring {replace_control_chars(ignored)}"
 }
 
 pub fn summary(all_rows: [Row], unmatched: Int) -> Text {

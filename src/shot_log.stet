@@ -8,6 +8,7 @@ pub type ShotLog {
   pub readonly key_names: List<Text>,
   pub readonly value_names: List<Text>,
   pub readonly rows: List<LogRow>,
+  pub readonly missing_keys: List<Text>,      // Fields that would be keys if they had a column.
   pub readonly ignored_headings: List<Text>,  // Empty ones are left out.
   groups: Map<List<Text?>, Group>,
 }
@@ -42,6 +43,7 @@ pub fn ShotLog.new(
   take key_names: List<Text>,
   take value_names: List<Text>,
   take rows: List<LogRow>,
+  take missing_keys: List<Text> = [],
   take ignored_headings: List<Text> = [],
 ) -> ShotLog {
   claim result.key_names == old key_names and identical(result.rows, old rows)
@@ -54,7 +56,7 @@ pub fn ShotLog.new(
     if group.differing is none and row.fields != rows[group.first].fields { group.differing = at }
   }
 
-  ShotLog { key_names, value_names, rows, ignored_headings, groups }
+  ShotLog { key_names, value_names, rows, missing_keys, ignored_headings, groups }
 }
 
 fn key_of(key_names: [Text], fields: Fields) -> List<Text?> {

@@ -43,11 +43,12 @@ pub fn compile(template: Str, declared: Map<Text, Field>) -> Pattern {
   }
 
   if not open_parts.is_empty() { fail BadTemplate { message: "a [ has no ]" } }
-  if required_fields(steps, 0, steps.size).is_empty() {
+  compiled = Pattern { steps }
+  if compiled.required_field_names().is_empty() {
     fail BadTemplate { message: "a name needs a field that isn't optional" }
   }
 
-  Pattern { steps }
+  compiled
 }
 
 fn close_part(edit steps: List<Step>, edit open_parts: List<Size>) {
