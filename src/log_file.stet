@@ -8,50 +8,116 @@ import ./unseen { is_space_or_invisible }
 
 pub data BadLog { line: Int?, message: Text }
 
-// A column that isn't ignored.
-data Column { position: Size, field: Field }
+// What a row means as headings: for each cell, the name of the field that it stands for, if any.
+type Layout = List<Text?>
+
+// The log's first row.
+data Headings { line: Int, layout: Layout, ignored: List<Text> }
 
 pub fn parse(contents: [u8], source: Pattern, target: Pattern) -> ShotLog {
   var input = csv.reader(as_text(contents), ',')
-  headings = next_row(edit input) else fail BadLog { line: none, message: "there are no headings" }
-  first_line = input.line
-  columns = find_columns(headings, first_line, source, target)
-  names = columns.map(column => copy column.field.name)
+  known = known_fields(source, target)
+  headings = read_headings(edit input, known)
+  names = field_names_in(headings.layout)
   possible_keys = source.required_field_names()
   key_names = names.filter(name => possible_keys.has(name))
   if key_names.is_empty() {
     fail BadLog {
-      line: first_line,
+      line: headings.line,
       message: "there's no key: expected a column for {possible_keys.join(" or ")}",
     }
   }
 
-  known = Set.of(source.field_names() + target.field_names())
-  layout = named_fields(headings, known)
+  ShotLog(
+    key_names,
+    value_names: names.filter(name => not possible_keys.has(name)),
+    rows: read_rows(edit input, headings, known),
+    missing_keys: possible_keys.filter(name => not names.has(name)),
+    ignored_headings: headings.ignored,
+  )
+}
+
+// The fields that a heading can stand for. If both conventions have one, it's the source's.
+fn known_fields(source: Pattern, target: Pattern) -> Map<Text, read Field> {
+  var known = Map<Text, read Field>()
+  for name in source.field_names() + target.field_names() {
+    known[name] = (source.field_called(name) else target.field_called(name))
+      else panic("one of the two has this field")
+  }
+
+  known
+}
+
+fn read_headings(edit input: csv.Reader, known: Map<Text, read Field>) -> Headings {
+  cells = next_row(edit input) else fail BadLog { line: none, message: "there are no headings" }
+  layout = layout_of(cells, known)
+  var seen = Set<Text>(), ignored = List<Text>()
+  for position, cell in cells {
+    if layout[position] is some(name) {
+      if not seen.add(name) {
+        fail BadLog { line: input.line, message: "there are two columns for {name}" }
+      }
+    } else if not as_heading(cell).is_empty() {
+      ignored.push(as_heading(cell))
+    }
+  }
+
+  Headings { line: input.line, layout, ignored }
+}
+
+fn read_rows(
+  edit input: csv.Reader,
+  headings: Headings,
+  known: Map<Text, read Field>,
+) -> List<LogRow> {
+  width = headings.layout.size
   var rows = List<LogRow>()
   while next_row(edit input) is some(cells) {
-    if cells.size != headings.size {
+    if cells.size != width {
       fail BadLog {
         line: input.line,
-        message: "expected {headings.size.with_noun("cell", "cells")}, but got {cells.size}",
+        message: "expected {width.with_noun("cell", "cells")}, but got {cells.size}",
       }
     }
 
     // Where two logs were joined, a later row has headings too.
-    named = named_fields(cells, known)
-    if not has_different_fields(named) {
-      rows.push(LogRow { line: input.line, fields: fields_in(cells, columns) })
-    } else if named != layout {
+    layout = layout_of(cells, known)
+    if not is_row_of_headings(layout) {
+      rows.push(LogRow { line: input.line, fields: fields_in(cells, headings.layout, known) })
+    } else if layout != headings.layout {
       fail BadLog {
         line: input.line,
-        message: "these headings differ from those on line {first_line}",
+        message: "these headings differ from those on line {headings.line}",
       }
     }
   }
 
-  value_names = names.filter(name => not possible_keys.has(name))
-  missing_keys = possible_keys.filter(name => not names.has(name))
-  ShotLog(key_names, value_names, rows, missing_keys, ignored_headings(headings, known))
+  rows
+}
+
+fn layout_of(cells: [Text], known: Map<Text, read Field>) -> Layout {
+  cells.map(cell => {
+    name = as_heading(cell).lower_ascii()
+    if known.has(name) { name } else { none }
+  })
+}
+
+fn as_heading(cell: Str) -> Str { unicode.trim_where(cell, is_space_or_invisible) }
+
+fn field_names_in(layout: Layout) -> List<Text> { layout.filter_map(name => copy name) }
+
+// A value may happen to be a field's name, so it takes two different ones to make a row headings.
+fn is_row_of_headings(layout: Layout) -> Bool { Set.of(field_names_in(layout)).size >= 2 }
+
+fn fields_in(cells: [Text], layout: Layout, known: Map<Text, read Field>) -> Fields {
+  var fields: Fields = Map()
+  for position, cell in cells {
+    if layout[position] is some(name) and not cell.is_empty() {
+      fields[name] = known[name].value_in_cell(cell)
+    }
+  }
+
+  fields
 }
 
 fn as_text(contents: [u8]) -> Str {
@@ -72,52 +138,4 @@ fn next_row(edit input: csv.Reader) -> List<Text>? {
     cells = input.row.map(cell => copy cell.trim_chars(" "))
     if cells.any(cell => not cell.is_empty()) { return cells }
   }
-}
-
-fn as_heading(cell: Str) -> Str { unicode.trim_where(cell, is_space_or_invisible) }
-
-// The name of the field that a heading would stand for.
-fn name_in_heading(cell: Str) -> Text { as_heading(cell).lower_ascii() }
-
-// The fields that a row's cells would name as headings, by their positions.
-fn named_fields(cells: [Text], known: Set<Text>) -> Map<Size, Text> {
-  var named = Map<Size, Text>()
-  for position, cell in cells {
-    name = name_in_heading(cell)
-    if known.has(name) { named[position] = name }
-  }
-
-  named
-}
-
-fn has_different_fields(named: Map<Size, Text>) -> Bool { Set.of(named.values()).size >= 2 }
-
-fn ignored_headings(headings: [Text], known: Set<Text>) -> List<Text> {
-  ignored = headings.filter(heading => not known.has(name_in_heading(heading)))
-  ignored.map(heading => copy as_heading(heading)).filter(heading => not heading.is_empty())
-}
-
-fn find_columns(headings: [Text], line: Int, source: Pattern, target: Pattern) -> List<Column> {
-  var columns = List<Column>()
-  for position, heading in headings {
-    name = name_in_heading(heading)
-    found = (source.field_called(name) else target.field_called(name)) else continue
-    if columns.any(column => column.field.name == name) {
-      fail BadLog { line, message: "there are two columns for {name}" }
-    }
-
-    columns.push(Column { position, field: found })
-  }
-
-  columns
-}
-
-fn fields_in(cells: [Text], columns: [Column]) -> Fields {
-  var fields: Fields = Map()
-  for column in columns {
-    cell = cells[column.position]
-    if not cell.is_empty() { fields[column.field.name] = column.field.value_in_cell(cell) }
-  }
-
-  fields
 }
