@@ -48,86 +48,71 @@ pub fn Converter.convert(self, old_name: Str) -> Converted {
     }
   }
 
-  // The clip has a row. Each of its rows has all that was gained, and doesn't contradict the new
-  // name.
-  claim if succeeds and @log is some(shots) and @source.read(old_name) returns found {
+  // Without a log, the new name says nothing that the old one didn't. With one, the clip has a row,
+  // and each of its rows has all that was gained and doesn't contradict the new name.
+  claim if succeeds and @source.read(old_name) returns found {
     if @target.read(result.name) returns carried {
-      not shots.has_discrepancy(found) and every row in shots.rows {
-        if shots.is_for(row, found) {
-          is_part_of(result.gained, row.fields) and are_compatible(row.fields, carried)
+      match @log {
+        none => is_divided(found, carried, result.lost)
+        some(shots) => not shots.has_discrepancy(found) and every row in shots.rows {
+          if shots.is_for(row, found) {
+            is_part_of(result.gained, row.fields) and are_compatible(row.fields, carried)
+          }
         }
       }
     }
   }
 
-  // If its rows are sound, it only fails if the name's fields and the row's can't be written.
-  claim if @log is some(shots) and @source.read(old_name) returns found {
-    if shots.fields_for(found) returns logged {
-      if @target.write_what_fits(together(found, logged)) returns _ { succeeds }
-    }
+  // It only fails if the old name can't be read, its rows are unsound, or what they and the name
+  // say can't be written.
+  claim if @source.read(old_name) returns found and @added_by_log(found) returns added {
+    if @target.write_what_fits(extended(found, added)) returns _ { succeeds }
   }
 
-  // If there's a new name that says all that the old one and its row do, the clip gets it.
+  // If there's a new name that says all that the old one and any row do, the clip gets it and loses
+  // nothing.
   claim every new_name: Text {
-    if @log is some(shots) and @source.read(old_name) returns found {
-      if shots.fields_for(found) returns logged and @target.read(new_name) returns same {
-        if same == together(found, logged) { succeeds and result.name == new_name }
-      }
-    }
-  }
-
-  // Without a log, the new name says nothing that the old one didn't, and all that it doesn't say
-  // is reported.
-  claim if succeeds and @log is none {
-    if @target.read(result.name) returns carried {
-      is_divided(@source.read(old_name), carried, result.lost)
-    }
-  }
-
-  // It then only fails if the old name can't be read, or its fields can't be written.
-  claim if @log is none and @source.read(old_name) returns found {
-    if @target.write_what_fits(found) returns _ { succeeds }
-  }
-
-  // If there's a new name that says all that the old one did, the clip gets it and loses nothing.
-  claim every new_name: Text {
-    if @log is none and @source.read(old_name) returns found {
-      if @target.read(new_name) returns same {
-        if same == found {
-          succeeds and result.name == new_name and result.lost.is_empty()
-        }
+    if @source.read(old_name) returns found and @added_by_log(found) returns added {
+      if @target.read(new_name) returns same and same == extended(found, added) {
+        succeeds and result.name == new_name and result.lost.is_empty()
       }
     }
   }
 
   own = @source.read(old_name)
-  log = @log else {
-    Written { name, left_out, .. } = @target.write_what_fits(own)
-    return Converted { name, lost: left_out, gained: Map() }
-  }
+  from_log = @added_by_log(own)
+  Written { name, carried, left_out } = @target.write_what_fits(extended(own, from_log))
 
-  in_log = log.fields_for(own)
-  known = together(own, in_log)
-  prove are_compatible(own, in_log)
-  prove is_part_of(own, known) and is_part_of(in_log, known)
-  written = @target.write_what_fits(known)
-  prove is_part_of(written.carried, known)
-  prove are_compatible(own, written.carried)
-  prove are_compatible(in_log, written.carried)
-  prove every key, value in written.carried { own.has(key) or in_log.get(key) == value }
-  Converted {
-    name: written.name,
-    lost: own.filter((key, _) => not written.carried.has(key)),
-    gained: written.carried.filter((key, _) => not own.has(key)),
-  }
+  // A logged value that the new name has no place for isn't a loss.
+  var lost = left_out
+  lost.retain((key, _) => not from_log.has(key))
+  Converted { name, lost, gained: carried.filter((key, _) => from_log.has(key)) }
 }
 
-fn together(take fields: Fields, logged: Fields) -> Fields {
-  claim every key: Text {
-    result.get(key) == if logged.has(key) { logged.get(key) } else { (old fields).get(key) }
+// The fields that the clip's rows have and its name lacks. It fails if they contradict the name, so
+// neither ever overrules the other.
+fn Converter.added_by_log(self, own: Fields) -> Fields {
+  claim match @log {
+    none => succeeds and result.is_empty()
+    some(shots) => fails == shots.has_discrepancy(own)
+      and if succeeds { is_difference(result, shots.fields_for(own), own) }
   }
 
-  for key, value in logged { fields[key] = value }
+  log = @log else return Map()
+  var logged = log.fields_for(own)
+  logged.retain((key, _) => not own.has(key))
+  logged
+}
+
+fn extended(take fields: Fields, added: Fields) -> Fields {
+  proved require every key, _ in added { not fields.has(key) }
+  claim every key: Text {
+    result.get(key) == if added.has(key) { added.get(key) } else { (old fields).get(key) }
+  }
+
+  claim if added.is_empty() { identical(result, old fields) }
+
+  for key, value in added { fields[key] = value }
   fields
 }
 
