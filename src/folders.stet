@@ -2,23 +2,30 @@
 import ./listing { folder_in }
 import ./same_name { file_key }
 
-// A tree, so that a deep path takes no more room than its parts do. Each folder has a number.
+// A tree, so that a deep path takes no more room than its parts do.
 pub type Folders {
-  numbers: Map<Branch, Size> = Map(),
-  listed: Map<Text, Size> = Map(),  // Where each line's folder leads, to save following it again.
+  id_by_location: Map<Location, FolderId> = Map(),
+  id_by_path: Map<Text, FolderId> = Map(),  // Saves following a line's folder a second time.
 }
 
-// A folder's key, and the number of the one that it's in, unless it's where paths start.
-data Branch { parent: Size?, key: Text }
+type FolderId = Size
+
+// Where a folder is. Nothing tells where the working folder is on the drive, or what the folders
+// above it are called, so none of these is taken for another.
+type Location =
+  | top_of_drive
+  | working_folder
+  | above(FolderId)  // `..` has climbed past the path's start.
+  | inside(parent: FolderId, key: Text)
 
 pub fn Folders.new(lines: [Text]) -> Folders {
   // So folders hold up no clip in a list that has none.
-  claim if lines.all(line => not line.has('/')) { result.numbers.is_empty() }
+  claim if lines.all(line => not line.has('/')) { result.id_by_location.is_empty() }
 
   var shown = Folders {}
   for line in lines {
     folder = folder_in(line)
-    if not folder.is_empty() and not shown.listed.has(folder) { shown.add(folder) }
+    if not folder.is_empty() and not shown.id_by_path.has(folder) { shown.add(folder) }
   }
 
   shown
@@ -26,45 +33,39 @@ pub fn Folders.new(lines: [Text]) -> Folders {
 
 // Adds each folder that the path passes through, even one that `..` then leaves.
 fn Folders.add(edit self, path: Str) {
-  var keys = start_of(path), trail = List<Size>()
+  id = follow(path, location => @id_by_location.get_or_insert(location, @id_by_location.size))
+  @id_by_path[path] = id else panic("each folder on the path was given an id")
+}
+
+// Whether the list shows a folder with this name, inside the one that `path` leads to.
+pub fn Folders.has(self, path: Str, name: Str) -> Bool {
+  claim if @id_by_location.is_empty() { not result }
+
+  if @id_by_location.is_empty() { return false }
+  parent = @id_of(path) else return false
+  @id_by_location.has(:inside(parent, file_key(name)))
+}
+
+fn Folders.id_of(self, path: Str) -> FolderId? {
+  @id_by_path.get(path) else follow(path, location => @id_by_location.get(location))
+}
+
+// Returns the folder that a path leads to, and asks `id_at` for each one on the way. A folder with
+// no id doesn't end the walk, since `..` may lead back out of it.
+fn follow(path: Str, id_at: fn(Location) -> FolderId?) -> FolderId? {
+  var here = id_at(if path.starts_with("/") { :top_of_drive } else { :working_folder })
+  var way_back = List<FolderId?>()
   for part in path.split('/') {
-    follow(edit keys, part)
-    trail.truncate(keys.size)
-    for key in keys[trail.size..] {
-      trail.push(@numbers.get_or_insert(Branch { parent: trail.last(), key }, @numbers.size))
+    match part {
+      "" | "." => {}
+      ".." if not way_back.is_empty() => here = way_back.remove(way_back.size - 1)
+      ".." => if here is some(id) { here = id_at(:above(id)) }
+      else => {
+        way_back.push(here)
+        if here is some(id) { here = id_at(:inside(id, file_key(part))) }
+      }
     }
   }
 
-  @listed[path] = trail.last() else panic("a path starts somewhere")
-}
-
-// Whether the list shows a folder with this name, inside `parent`.
-pub fn Folders.has(self, parent: Str, name: Str) -> Bool {
-  claim if @numbers.is_empty() { not result }
-
-  if @numbers.is_empty() { return false }
-  number = @number_of(parent) else return false
-  @numbers.has(Branch { parent: number, key: file_key(name) })
-}
-
-fn Folders.number_of(self, path: Str) -> Size? {
-  if @listed.get(path) is some(known) { return known }
-  var keys = start_of(path), number: Size? = none
-  for part in path.split('/') { follow(edit keys, part) }
-  for key in take keys { number = try @numbers.get(Branch { parent: number, key }) }
-  number
-}
-
-fn start_of(path: Str) -> List<Text> {
-  if path.starts_with("/") { ["/"] } else { ["."] }
-}
-
-// Takes one step along a path. The keys lead from its start to the folder that it has reached.
-fn follow(edit keys: List<Text>, part: Str) {
-  match part {
-    "" | "." => {}
-    ".." if keys.size > 1 and keys.last() != ".." => _ = keys.pop()
-    ".." => keys.push("..")
-    else => keys.push(file_key(part))
-  }
+  here
 }
