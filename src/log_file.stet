@@ -8,8 +8,8 @@ import ./unseen { is_space_or_invisible }
 
 pub data BadLog { line: Int?, message: Text }
 
-// What a row means as headings: for each cell, the name of the field that it stands for, if any.
-type Layout = List<Text?>
+// What a row means as headings: for each cell, the field that it stands for, if any.
+type Layout = List<read Field?>
 
 // The log's first row.
 data Headings { line: Int, layout: Layout, ignored: List<Text> }
@@ -18,7 +18,7 @@ pub fn parse(contents: [u8], source: Pattern, target: Pattern) -> ShotLog {
   var input = csv.reader(as_text(contents), ',')
   known = known_fields(source, target)
   headings = read_headings(edit input, known)
-  names = field_names_in(headings.layout)
+  names = headings.layout.filter_map(column => copy column?.name)
   possible_keys = source.required_field_names()
   key_names = names.filter(name => possible_keys.has(name))
   if key_names.is_empty() {
@@ -53,9 +53,9 @@ fn read_headings(edit input: csv.Reader, known: Map<Text, read Field>) -> Headin
   layout = layout_of(cells, known)
   var seen = Set<Text>(), ignored = List<Text>()
   for position, cell in cells {
-    if layout[position] is some(name) {
-      if not seen.add(name) {
-        fail BadLog { line: input.line, message: "there are two columns for {name}" }
+    if layout[position] is some(column) {
+      if not seen.add(column.name) {
+        fail BadLog { line: input.line, message: "there are two columns for {column.name}" }
       }
     } else if not as_heading(cell).is_empty() {
       ignored.push(as_heading(cell))
@@ -83,8 +83,8 @@ fn read_rows(
     // Where two logs were joined, a later row has headings too.
     layout = layout_of(cells, known)
     if not is_row_of_headings(layout) {
-      rows.push(LogRow { line: input.line, fields: fields_in(cells, headings.layout, known) })
-    } else if layout != headings.layout {
+      rows.push(LogRow { line: input.line, fields: fields_in(cells, headings.layout) })
+    } else if not is_same_layout(layout, headings.layout) {
       fail BadLog {
         line: input.line,
         message: "these headings differ from those on line {headings.line}",
@@ -96,24 +96,26 @@ fn read_rows(
 }
 
 fn layout_of(cells: [Text], known: Map<Text, read Field>) -> Layout {
-  cells.map(cell => {
-    name = as_heading(cell).lower_ascii()
-    if known.has(name) { name } else { none }
-  })
+  cells.map(cell => if cell.is_empty() { none } else { known.get(as_heading(cell).lower_ascii()) })
 }
 
 fn as_heading(cell: Str) -> Str { unicode.trim_where(cell, is_space_or_invisible) }
 
-fn field_names_in(layout: Layout) -> List<Text> { layout.filter_map(name => copy name) }
-
 // A value may happen to be a field's name, so it takes two different ones to make a row headings.
-fn is_row_of_headings(layout: Layout) -> Bool { Set.of(field_names_in(layout)).size >= 2 }
+fn is_row_of_headings(layout: Layout) -> Bool {
+  first = layout.find_where(column => column is not none) else return false
+  layout.any(column => column is not none and column?.name != layout[first]?.name)
+}
 
-fn fields_in(cells: [Text], layout: Layout, known: Map<Text, read Field>) -> Fields {
+fn is_same_layout(one: Layout, other: Layout) -> Bool {
+  one.size == other.size and every at, column in one { column?.name == other[at]?.name }
+}
+
+fn fields_in(cells: [Text], layout: Layout) -> Fields {
   var fields: Fields = Map()
   for position, cell in cells {
-    if layout[position] is some(name) and not cell.is_empty() {
-      fields[name] = known[name].value_in_cell(cell)
+    if layout[position] is some(column) and not cell.is_empty() {
+      fields[column.name] = column.value_in_cell(cell)
     }
   }
 

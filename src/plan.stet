@@ -53,14 +53,14 @@ fn propose(converter: Converter, line: Str) -> Proposal {
 }
 
 // Decides on a clip that has a new name. It's held for the first of these reasons that applies.
-fn judge(line: Str, take new: Converted, rival: Size?, shown: Folders) -> Decision {
-  folder = folder_in(line)
+fn judge(line: Str, new: Converted, rival: Size?, shown: Folders) -> Decision {
+  if rival is some(other) { return :hold(:clash(new.name, other)) }
   old_name = name_in(line)
   is_changed = new.name != old_name
-  if rival is some(other) { return :hold(:clash(new.name, other)) }
 
   // The drive has already taken a name that stays the same, whatever its length.
   if is_changed and new.name.size > max_name_bytes { return :hold(:too_long(new.name.size)) }
+  folder = folder_in(line)
   if folder.has_controls() { return :hold(:unprintable_folder) }
   if not is_changed { return :keep(new) }
   if shown.has(folder, new.name) { return :hold(:onto_folder(new.name)) }
