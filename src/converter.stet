@@ -1,4 +1,6 @@
 // One convention's parser, connected to another's formatter. Fields are matched by their names.
+part proofs/converter
+
 import ./convention { Convention, Written, is_divided }
 import ./field { Fields, are_compatible, is_difference, is_part_of }
 import ./listing { name_in }
@@ -81,12 +83,24 @@ pub fn Converter.convert(self, old_name: Str) -> Converted {
 
   own = @source.read(old_name)
   from_log = @added_by_log(own)
-  Written { name, carried, left_out } = @target.write_what_fits(extended(own, from_log))
+  spec in_name = own
+  known = extended(own, from_log)
+  Written { name, carried, left_out } = @target.write_what_fits(known)
 
   // A logged value that the new name has no place for isn't a loss.
-  var lost = left_out
-  lost.retain((key, _) => not from_log.has(key))
-  Converted { name, lost, gained: carried.filter((key, _) => from_log.has(key)) }
+  spec unwritten = left_out
+  lost = without(left_out, from_log)
+  gained = carried.filter((key, _) => from_log.has(key))
+  proof changes_are_reported(in_name, from_log, known, carried, unwritten, lost, gained)
+  prove if @log is some(shots) and shots.fields_for(in_name) returns logged {
+    is_part_of(gained, logged) and are_compatible(logged, carried)
+  } by {
+    if @log is some(shots) and shots.fields_for(in_name) returns logged {
+      row_is_kept_to(in_name, logged, from_log, carried, gained)
+    }
+  }
+
+  Converted { name, lost, gained }
 }
 
 // The fields that the clip's rows have and its name lacks. It fails if they contradict the name, so
@@ -99,9 +113,14 @@ fn Converter.added_by_log(self, own: Fields) -> Fields {
   }
 
   log = @log else return Map()
-  var logged = log.fields_for(own)
-  logged.retain((key, _) => not own.has(key))
-  logged
+  without(log.fields_for(own), own)
+}
+
+fn without(take fields: Fields, other: Fields) -> Fields {
+  claim is_difference(result, old fields, other)
+
+  fields.retain((key, _) => not other.has(key))
+  fields
 }
 
 fn extended(take fields: Fields, added: Fields) -> Fields {

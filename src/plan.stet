@@ -39,9 +39,9 @@ fn propose(converter: Converter, line: Str) -> Proposal {
   }
 
   old_name = name_in(line)
-  if old_name.is_empty() { return :failed(:ends_in_slash) }
   new = converter.convert(old_name) catch e {
     return :failed(match e {
+      Mismatch(_) if old_name.is_empty() => :ends_in_slash
       Mismatch(problem) => :unreadable(problem)
       Discrepancy(problem) => :discrepancy(problem)
       Unwritable(problem) => :unwritable(problem)
