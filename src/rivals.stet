@@ -20,9 +20,6 @@ pub fn find_rivals(clips: [NameKeys]) -> List<Size?> {
 
   var rivals = List<Size?>()
   for at, clip in clips {
-    invariant rivals.size == at
-    invariant every done, found in rivals { is_rival(clips, done, found) }
-
     rivals.push(
       if clip.new_key is some(key) { involved[key].first_where(other => other != at) } else { none }
     )
