@@ -44,7 +44,7 @@ None.
   length above 255. A tab in a description counts as a space.
 - Reading a name heeds case.
 - A value is never cut, recased or otherwise changed to fit. `reel=007` is refused, because it would
-  read back as `reel=7`. Digits whose zeros matter, such as a date, should be a `text` field.
+  read back as `reel=7`.
 
 ### Plans
 - A list is UTF-8. Its empty lines are skipped, and the others are taken as they are.
@@ -60,8 +60,8 @@ None.
   as fixed text. Lost fields are listed in the old name's order.
 - Fixed text isn't information, so changing a fixed extension is counted, but isn't a loss. An
   extension that's a field is also carried or reported like any other field.
-- If the new convention requires a field that's neither in the old one nor a column of the log, no
-  plan is printed. A fault in the log is reported ahead of that.
+- If the new convention requires a field that the old one lacks, and there's no log, no plan is
+  printed. With a log, a fault in it is reported ahead of a field that it lacks.
 
 ### Logs
 - Only a cell of nothing but digits counts as a padded number. So `012A` stays `012A`.
