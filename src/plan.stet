@@ -77,6 +77,12 @@ pub fn taken_key(line: Str) -> Text? {
 }
 
 fn name_keys(line: Str, proposal: Proposal) -> NameKeys {
+  claim result.old_key == taken_key(line)
+  claim match proposal {
+    :named(new) => result.new_key == file_key(new.name)
+    :failed(_) => result.new_key is none
+  }
+
   NameKeys {
     old_key: taken_key(line),
     new_key: if proposal is :named(new) { file_key(new.name) } else { none },
